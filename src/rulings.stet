@@ -1,0 +1,31 @@
+// Which of a case's rulings stands at the cutoff.
+
+pub type Verdict = upheld | dismissed
+pub type Forum = moderation | appeal
+pub data Ruling { verdict: Verdict, forum: Forum, at: Moment }
+
+// A later ruling overrides an earlier one. At the same moment, an appeal overrides a moderator, and
+// then a dismissal wins, so that the order of a listing never decides.
+fn Ruling.rank(self) -> (Moment, Bool, Bool) { (@at, @forum == :appeal, @verdict == :dismissed) }
+
+// Returns none if the case was still undecided at the cutoff.
+pub fn standing(rulings: [Ruling], cutoff: Moment) -> Ruling? {
+  claim (result is none) == every ruling in rulings { ruling.at > cutoff }
+  claim if result is some(stands) { rulings.has(stands) and stands.at <= cutoff }
+
+  // A decision that had been replaced or reversed by the cutoff never stands.
+  claim if result is some(stands) {
+    every other in rulings {
+      not (stands.at < other.at <= cutoff)
+        and not (other.at == stands.at and other.forum == :appeal and stands.forum == :moderation)
+    }
+  }
+
+  rulings.filter(ruling => ruling.at <= cutoff).max_by(ruling => ruling.rank())
+}
+
+// An appeal can only reverse what a moderator has decided. So if one comes first, the moderator's
+// decision is missing.
+pub fn starts_with_appeal(rulings: [Ruling]) -> Bool {
+  rulings.min_by(ruling => ruling.rank())?.forum == :appeal
+}

@@ -1,0 +1,95 @@
+// Finds the cells that have to be hidden along with a small one.
+//
+// A loop is a closed tour of cells that goes along a row, then a column, then a row, and so on. One
+// case can be shifted around it, by raising some of its cells by one and lowering the others, so
+// that every row and column still adds up. If the whole loop is hidden, a reader can't tell the
+// shifted table from the true one, and so can't work out any count on it.
+//
+// A reader knows that zeros are never hidden. So a loop has no zero on it, and never lowers a 1.
+import ./grid { Cell, Grid }
+
+// A row or a column. The rows are numbered first, and then the columns.
+type Line = Size
+
+// What a loop would hide that isn't hidden already. Earlier fields matter more.
+data Cost { totals: Int = 0, cells: Int = 0, cases: Int = 0 }
+Cost is Ordered
+
+// Part or all of a loop, as the lines that it follows, last first.
+data Route { lines: List<Line>, cost: Cost }
+
+// Returns the cheapest loop through a cell that isn't zero. There's always one, since a case could
+// be added to a cell, to its two totals and to the grand total.
+pub fn cheapest_through(cell: Cell, grid: Grid, is_hidden: [List<Bool>]) -> List<Cell> {
+  require grid.count(cell) > 0
+
+  (row, column) = (cell.row, grid.height + cell.column)
+  var best: Route? = none
+  for (from, to) in [(row, column), (column, row)] {
+    if not can_turn(grid, from, to) { continue }
+    if way_back(grid, is_hidden, from, to, limit: best?.cost) is some(route) { best = route }
+  }
+
+  lines = best?.lines else panic("every cell that isn't zero is on a loop")
+  List.filled_by(lines.size, at => crossing(grid, lines[at], lines[(at + 1) % lines.size]))
+}
+
+fn crossing(grid: Grid, one: Line, other: Line) -> Cell {
+  Cell { row: min(one, other), column: max(one, other) - grid.height }
+}
+
+// Turning from a row into a column raises the cell where they cross, and the opposite turn lowers
+// it. For the total of a row or a column it's the other way around, since that's on the other side
+// of the sum. The grand total is on the other side twice.
+fn can_turn(grid: Grid, from: Line, to: Line) -> Bool {
+  cell = crossing(grid, from, to)
+  is_margin = (cell.row == grid.height - 1) != (cell.column == grid.width - 1)
+  is_raised = (from < grid.height) != is_margin
+  grid.count(cell) >= if is_raised { 1 } else { 2 }
+}
+
+fn Cost.plus_hiding(self, cell: Cell, grid: Grid) -> Cost {
+  Cost {
+    totals: @totals + if grid.is_total(cell) { 1 } else { 0 },
+    cells: @cells + 1,
+    cases: @cases + grid.count(cell),
+  }
+}
+
+data Visit { cost: Cost, previous: Line }
+
+// Closes a loop whose first turn is from `home` into `start`, by Dijkstra's algorithm. Returns none
+// if there's no way back that costs less than the limit.
+fn way_back(grid: Grid, is_hidden: [List<Bool>], home: Line, start: Line, limit: Cost?) -> Route? {
+  line_count = grid.height + grid.width
+  var visits = List<Visit?>.filled(line_count, none), queue = Heap<(Cost, Line)>()
+  visits[start] = Visit { cost: Cost {}, previous: home }
+  queue.push((Cost {}, start), (a, b) => a < b)
+
+  while queue.pop((a, b) => a < b) is some((cost, line)) {
+    if limit is some(too_much) and cost >= too_much { return none }
+    if visits[home]?.cost == cost { return Route { lines: retraced(visits, home), cost } }
+    if visits[line]?.cost != cost { continue }  // A cheaper way to this line was found since.
+
+    (first, end) = if line < grid.height { (grid.height, line_count) } else { (0, grid.height) }
+    for next in first..end {
+      if (line == start and next == home) or not can_turn(grid, line, next) { continue }
+      cell = crossing(grid, line, next)
+      new_cost = if is_hidden[cell.row][cell.column] { cost } else { cost.plus_hiding(cell, grid) }
+      if visits[next] is some(known) and known.cost <= new_cost { continue }
+      visits[next] = Visit { cost: new_cost, previous: line }
+      queue.push((new_cost, next), (a, b) => a < b)
+    }
+  }
+
+  none
+}
+
+fn retraced(visits: [Visit?], home: Line) -> List<Line> {
+  var lines = List<Line>(), line = home
+  loop {
+    lines.push(line)
+    line = visits[line]?.previous else panic("a route only has lines that were visited")
+    if line == home { return lines }
+  }
+}

@@ -1,10 +1,12 @@
 // Puts a server's pages together, and refuses them unless they're its whole listing.
+import json { Json }
 
 pub trait Record { key(self) -> Str }
 
 // `as_of` is when the server took the snapshot that it's listing, and `total` is how many records
 // that has. `next` is the cursor for the next page.
 pub data Page<T> { as_of: Moment, total: Size, items: List<T>, next: Text? = none }
+pub Page<T: Json> is Json
 
 pub type Incomplete =
   | stale(as_of: Moment)

@@ -1,21 +1,60 @@
-// figures QUARTER --cutoff TIME
+// figures QUARTER --cutoff TIME [--threshold N]
+//
+// MODERATION_URL and APPEALS_URL say where the two servers are, and MODERATION_TOKEN and
+// APPEALS_TOKEN are their tokens.
 import cli
+import io
 import time
+import ./cases
+import ./hiding { Threshold }
 import ./period { Period, Quarter }
+import ./report { Report }
+import ./servers { Servers }
 
 // Makes a quarter's public table of complaints.
 data Options {
-  quarter: Quarter,        // such as 2026-Q4
-  cutoff: time.Timestamp,  // follow merges and decisions up to this time
+  quarter: Quarter,          // such as 2026-Q4
+  cutoff: time.Timestamp,    // follow merges and decisions up to this time
+  threshold: Threshold = 5,  // hide counts that are below this
 }
 
 Options is cli.Cli { quarter as "QUARTER", cutoff as "--cutoff TIME" }
 
+data Failure { stage: Stage, message: LogLine }
+
+table Stage | exit_code: u8 {
+  reading   | 1
+  starting  | 2
+}
+
+fn make_report(servers: Servers, covered: Period, threshold: Threshold) -> Report {
+  complaints = servers.list_complaints(covered.cutoff) catch e {
+    fail Failure { stage: :reading, message: "can't use the moderation server's listing: {e}" }
+  }
+
+  appeals = servers.list_appeals(covered.cutoff) catch e {
+    fail Failure { stage: :reading, message: "can't use the appeals server's listing: {e}" }
+  }
+
+  counted = cases.join(complaints, appeals, covered) catch e {
+    fail Failure { stage: :reading, message: "the records don't fit together: {e}" }
+  }
+
+  Report.of(counted, covered, threshold)
+}
+
+fn run(options: Options) {
+  covered = Period.of(options.quarter, options.cutoff.moment())
+    else fail Failure { stage: :starting, message: "--cutoff is before the end of the quarter" }
+  servers = Servers.from_env() catch e { fail Failure { stage: :starting, message: "{e}" } }
+  Console.print(make_report(servers, covered, options.threshold).public_table.trim_end())
+}
+
 fn main() -> u8 {
   options = cli.read<Options>("figures") catch e { return cli.report(e) }
-  covered = Period.of(options.quarter, options.cutoff.moment())
-    else return cli.report(cli.invalid("figures", "--cutoff is before the end of the quarter"))
+  run(options) catch failure {
+    return io.report(failure.stage.exit_code, "figures: {failure.message}")
+  }
 
-  Console.print("{covered.quarter}, as it stood at {covered.cutoff}")
   0
 }

@@ -1,4 +1,6 @@
 // The records that the two servers list.
+import json { Json }
+import ./listing { Record }
 import ./rulings { Verdict }
 
 // The name of a region or a reason.
@@ -24,4 +26,16 @@ pub table Outcome       | new_verdict: Verdict? {
   affirmed              | none
   reversed_to_upheld    | :upheld
   reversed_to_dismissed | :dismissed
+}
+
+pub Complaint is Json
+
+pub Complaint is Record {
+  fn key(self) -> Str { @id }
+}
+
+pub Appeal is Json
+
+pub Appeal is Record {
+  fn key(self) -> Str { @id }
 }

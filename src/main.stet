@@ -1,4 +1,4 @@
-// figures QUARTER --cutoff TIME [--threshold N]
+// figures QUARTER --cutoff TIME --public FILE --private FILE [--threshold N]
 //
 // MODERATION_URL and APPEALS_URL say where the two servers are, and MODERATION_TOKEN and
 // APPEALS_TOKEN are their tokens.
@@ -7,16 +7,26 @@ import io
 import time
 import ./cases
 import ./hiding { Threshold }
+import ./outputs
 import ./period { Period, Quarter }
 import ./report { Report }
 import ./servers { Servers }
+
+// No file is saved until both servers' listings have been read to the end and accepted.
+claim before outputs.save(_, _, _) {
+  Servers.list_complaints returned _ and Servers.list_appeals returned _ and cases.join returned _
+}
+
+claim never uses files except [outputs.save]
 
 // Makes a quarter's public table of complaints.
 data Options {
   quarter: Quarter,          // such as 2026-Q4
   cutoff: time.Timestamp,    // follow merges and decisions up to this time
+  public: cli.File,          // save the table here
+  private: cli.File,         // save the explanation of each hidden cell here
   threshold: Threshold = 5,  // hide counts that are below this
-}
+} where public.text() != private.text(), "--public and --private need separate files"
 
 Options is cli.Cli { quarter as "QUARTER", cutoff as "--cutoff TIME" }
 
@@ -25,6 +35,7 @@ data Failure { stage: Stage, message: LogLine }
 table Stage | exit_code: u8 {
   reading   | 1
   starting  | 2
+  saving    | 3
 }
 
 fn make_report(servers: Servers, covered: Period, threshold: Threshold) -> Report {
@@ -47,7 +58,10 @@ fn run(options: Options) {
   covered = Period.of(options.quarter, options.cutoff.moment())
     else fail Failure { stage: :starting, message: "--cutoff is before the end of the quarter" }
   servers = Servers.from_env() catch e { fail Failure { stage: :starting, message: "{e}" } }
-  Console.print(make_report(servers, covered, options.threshold).public_table.trim_end())
+  report = make_report(servers, covered, options.threshold)
+  outputs.save(report, options.public.path(), options.private.path()) catch e {
+    fail Failure { stage: :saving, message: "{e}" }
+  }
 }
 
 fn main() -> u8 {

@@ -1,7 +1,7 @@
 // These tests run the real main against two fake servers, on a simulated machine.
 import server/scenarios {
-  Behavior, FakeResponse, PeerRequest, Peers, peer_address, run_command, set_peer,
-  set_peer_behavior,
+  Behavior, FakeResponse, PeerRequest, Peers, check_concurrent, peer_address, read_file,
+  run_command, write_file, set_peer, set_peer_behavior,
 }
 
 with scenarios
@@ -79,7 +79,7 @@ fn with_servers(scene: fn()) {
   scenarios.run(main, autostart: false, settings: variables, scene)
 }
 
-const command = "2026-Q4 --cutoff 2027-01-07T00:00:00Z"
+const command = "2026-Q4 --cutoff 2027-01-07T00:00:00Z --public table.csv --private why.csv"
 
 const expected_table = """
   \u{feff}quarter,cutoff,reason,decision,North,South,total
@@ -90,24 +90,40 @@ const expected_table = """
 
   """
 
+const expected_explanation = """
+  \u{feff}quarter,cutoff,reason,decision,region,count,why hidden
+  2026-Q4,2027-01-07T00:00:00Z,spam,upheld,North,5,{protects}
+  2026-Q4,2027-01-07T00:00:00Z,spam,upheld,South,5,{protects}
+  2026-Q4,2027-01-07T00:00:00Z,spam,dismissed,North,1,fewer than 5 cases
+  2026-Q4,2027-01-07T00:00:00Z,spam,dismissed,South,5,{protects}
+
+  """
+const protects = "protects the small count at spam / dismissed / North"
+
+fn expect_published() {
+  expect read_file("table.csv") == expected_table
+  expect read_file("why.csv") == expected_explanation
+}
+
 fn expect_refused(arguments: Str, exit_code: Int, message: Str) {
   run = run_command(arguments)
   expect run.exit_code == exit_code and run.stderr.contains(message)
-  expect run.stdout == ""
+  expect read_file("table.csv") is none and read_file("why.csv") is none
 }
 
 // ## Reading the servers
 
 test "it joins every page of both servers" {
   with_servers(() => {
-    run = run_command(command)
-    expect run.exit_code == 0 and run.stdout == expected_table
+    expect run_command(command) == scenarios.CommandResult {}
+    expect_published()
   })
 }
 
 test "a higher threshold hides more" {
   with_servers(() => {
-    expect run_command("{command} --threshold 7").stdout.contains("total,all,hidden,hidden,16")
+    expect run_command("{command} --threshold 7").exit_code == 0
+    expect read_file("table.csv") is some(saved) and saved.contains("total,all,hidden,hidden,16")
   })
 }
 
@@ -141,6 +157,44 @@ test "nothing is published from a listing that's old, damaged or has a strange r
     set_peer_behavior("moderation", Behavior { body })
     expect_refused(command, 1, message)
   })
+}
+
+// ## Saving
+
+test "whatever fails, a table is whole and explained, and running again finishes the job" {
+  with_servers(() => {
+    run = simulate(() => run_command(command))
+    if run.exit_code == 0 or read_file("table.csv") is not none { expect_published() }
+
+    expect run_command(command).exit_code == 0
+    expect_published()
+  })
+}
+
+test "a file with other contents is never replaced, and then nothing else is saved" {
+  (taken, other) = each(("table.csv", "why.csv"), ("why.csv", "table.csv"))
+  with_servers(() => {
+    write_file(taken, "earlier")
+    run = run_command(command)
+    expect run.exit_code == 3 and run.stderr.contains("won't be replaced")
+    expect read_file(taken) == "earlier" and read_file(other) is none
+  })
+}
+
+test "two runs at once never mix one's table with the other's explanation" {
+  second = each(command, command + " --threshold 7")
+  with_servers(() => check_concurrent(command, second))
+}
+
+test "the explanation can't be saved as the table" {
+  with_servers(() => {
+    expect_refused(command.replace("why.csv", "table.csv"), 2, "separate files")
+    expect_refused(command.replace("why.csv", "./table.csv"), 3, "separate files")
+  })
+}
+
+test "no table is published if its explanation can't be saved" {
+  with_servers(() => expect_refused(command.replace("why.csv", "missing/why.csv"), 3, "missing"))
 }
 
 // ## Starting

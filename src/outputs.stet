@@ -1,0 +1,57 @@
+// Saves a report's two files. Neither is ever replaced, since two versions of a table can give away
+// each other's hidden counts. A file that already has the right contents counts as saved, so that
+// an interrupted run can be repeated.
+import io
+import ./report { Report }
+
+pub type Refusal = taken(name: Text) | same_file
+
+pub Refusal is Shown {
+  fn text(self) -> LogLine {
+    match self {
+      :taken(name) => "{name} already exists with other contents, and won't be replaced"
+      :same_file => "the table and its explanation need separate files"
+    }
+  }
+}
+
+pub fn save(report: Report, table_file: Path, explanation_file: Path) {
+  // The only file that others may read holds the public table, and comes after its explanation.
+  claim before io.save_new(_, contents, _) {
+    contents == report.public_table.bytes and save_explanation(_, report.explanation) returned _
+  }
+
+  claim never uses files except [
+    files.read,
+    io.save_new,
+    io.save_new_private,
+    io.sync_parent,
+    io.remove,
+  ]
+
+  // Asking first keeps a refused run from leaving an explanation of some other table.
+  if io.exists(table_file) { confirm_saved(table_file, report.public_table) }
+
+  save_explanation(explanation_file, report.explanation)
+
+  // Two paths can only be seen to name one file once it exists.
+  if io.is_same_file(table_file, explanation_file) {
+    io.remove(explanation_file)
+    fail Refusal.same_file
+  }
+
+  io.save_new(table_file, report.public_table) catch io.Error { reason: :exists, .. } {
+    confirm_saved(table_file, report.public_table)
+  }
+}
+
+fn save_explanation(file: Path, explanation: Str) {
+  io.save_new_private(file, explanation) catch io.Error { reason: :exists, .. } {
+    confirm_saved(file, explanation)
+  }
+}
+
+fn confirm_saved(file: Path, contents: Str) {
+  if io.read(file) != contents.bytes { fail Refusal.taken("{file}") }
+  io.sync_parent(file)  // The run that saved it may have been killed before it got this far.
+}

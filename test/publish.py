@@ -1,0 +1,118 @@
+#!/usr/bin/env python3
+# Runs the built program against real servers on a large quarter, and checks its files against
+# counts that are kept here as the records are made up. An argument sets the number of cases.
+import collections
+import csv
+import http.server
+import json
+import os
+import random
+import subprocess
+import sys
+import threading
+import time
+import urllib.parse
+
+CASES = int(sys.argv[1]) if len(sys.argv) > 1 else 200_000
+PAGE = 5000
+REGIONS = [f"région {n}" for n in range(250)]
+REASONS = [f"reason {n}" for n in range(40)]
+NOVEMBER = "2026-11-01T00:00:00Z"
+
+rng = random.Random(1)
+listings = {"/cases": [], "/appeals": []}
+counts = collections.Counter()
+
+
+def skewed(labels):
+    return labels[int(len(labels) * rng.random() ** 3)]
+
+
+def add_complaint(region, reason, **fields):
+    name = f"c{len(listings['/cases'])}"
+    listings["/cases"].append(
+        {"id": name, "opened_at": NOVEMBER, "region": region, "reason": reason, "decisions": [], **fields}
+    )
+    return name
+
+
+for number in range(CASES):
+    region, reason = skewed(REGIONS), skewed(REASONS)
+    decision = rng.choice(["upheld", "upheld", "dismissed", "undecided"])
+    decisions = [] if decision == "undecided" else [{"verdict": decision, "at": NOVEMBER}]
+    name = add_complaint(region, reason, decisions=decisions)
+
+    # The first case has a very long chain of merges.
+    for _ in range(CASES // 4 if number == 0 else rng.choice([0, 0, 0, 1])):
+        name = add_complaint(skewed(REGIONS), skewed(REASONS), merged={"into": name, "at": NOVEMBER})
+
+    if decision == "upheld" and rng.random() < 0.2:
+        day = rng.choice(["2027-01-05", "2027-01-08"])
+        listings["/appeals"].append(
+            {"id": f"a{number}", "case_id": name, "outcome": "reversed_to_dismissed", "decided_at": f"{day}T00:00:00Z"}
+        )
+        if day < "2027-01-07":
+            decision = "dismissed"
+
+    for row in [(reason, decision), ("total", "all")]:
+        for column in [region, "total"]:
+            counts[(*row, column)] += 1
+
+listings["/cases"].reverse()
+
+
+class Servers(http.server.BaseHTTPRequestHandler):
+    def do_GET(self):
+        url = urllib.parse.urlparse(self.path)
+        records = listings[url.path]
+        start = int(urllib.parse.parse_qs(url.query).get("cursor", ["0"])[0])
+        body = json.dumps({
+            "as_of": "2027-01-09T00:00:00Z",
+            "total": len(records),
+            "items": records[start:start + PAGE],
+            "next": str(start + PAGE) if start + PAGE < len(records) else None,
+        }).encode()
+        self.send_response(200)
+        self.send_header("Content-Length", str(len(body)))
+        self.end_headers()
+        self.wfile.write(body)
+
+    def log_message(self, *_):
+        pass
+
+
+server = http.server.ThreadingHTTPServer(("127.0.0.1", int(os.environ["PORT"])), Servers)
+threading.Thread(target=server.serve_forever, daemon=True).start()
+address = f"http://127.0.0.1:{server.server_port}"
+settings = {
+    "MODERATION_URL": address, "MODERATION_TOKEN": "placeholder",
+    "APPEALS_URL": address, "APPEALS_TOKEN": "placeholder",
+}
+
+os.umask(0o022)
+arguments = "2026-Q4 --cutoff 2027-01-07T00:00:00Z --public table.csv --private why.csv".split()
+for attempt in ["first", "repeated"]:
+    started = time.monotonic()
+    subprocess.run([os.environ["PROGRAM"], *arguments], env={**os.environ, **settings}, check=True)
+    print(f"the {attempt} run took {time.monotonic() - started:.1f} s for {len(listings['/cases'])} complaints")
+
+assert os.stat("table.csv").st_mode & 0o777 == 0o644
+assert os.stat("why.csv").st_mode & 0o777 == 0o600
+
+with open("table.csv", encoding="utf-8-sig") as file:
+    titles, *rows = csv.reader(file)
+with open("why.csv", encoding="utf-8-sig") as file:
+    explained = [((line[2], line[3], line[4]), int(line[5])) for line in list(csv.reader(file))[1:]]
+
+figures = {(row[2], row[3], region): figure for row in rows for region, figure in zip(titles[4:], row[4:])}
+assert counts.keys() <= figures.keys()
+for cell, figure in figures.items():
+    assert figure == "hidden" or (int(figure) == counts[cell] and not 0 < counts[cell] < 5), cell
+
+assert explained == [(cell, counts[cell]) for cell, figure in figures.items() if figure == "hidden"]
+for line in [*rows, *zip(*rows)]:
+    assert line.count("hidden") != 1, line
+
+neighbors = sum(count >= 5 for _, count in explained)
+print(f"of {len(figures)} cells, {len(explained) - neighbors} are small and {neighbors} protect them")
+assert neighbors < len(rows) + len(titles), "far more was hidden than the small cells need"

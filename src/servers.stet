@@ -32,6 +32,11 @@ fn list_all<T: Record + Json + Owned + Copy>(
   name: Str,
   cutoff: Moment,
 ) -> List<T> {
+  // The snapshot reaches the cutoff, and there are as many records as the server says that it has.
+  claim if succeeds {
+    any fetch_page<T>(_, _) returned first { first.as_of >= cutoff and result.size == first.total }
+  }
+
   var page = fetch_page<T>(api, "/{name}")
   var listed = Listing.expecting(page, cutoff)
   while listed.add(page) is some(cursor) { page = fetch_page<T>(api, "/{name}?cursor={cursor}") }

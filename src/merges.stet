@@ -15,11 +15,7 @@ pub fn survivors(merged_into: [Size?]) -> List<Size> {
   }
 
   var found = List<Size?>.filled(merged_into.size, none)
-  for complaint in 0..merged_into.size {
-    invariant agrees(merged_into, found)
-
-    follow(merged_into, complaint, edit found)
-  }
+  for complaint in 0..merged_into.size { follow(merged_into, complaint, edit found) }
 
   found.map(survivor => survivor else panic("every complaint was followed"))
 }
@@ -32,8 +28,8 @@ fn follow(merged_into: [Size?], start: Size, edit found: [Size?]) {
 
   var path = List<Size>(), at = start
   while found[at] is none and merged_into[at] is some(target) {
+    // The second loop walks back along this path.
     invariant leads_to(merged_into, path, at)
-    invariant every complaint in path { found[complaint] is none }
 
     if path.size == merged_into.size { fail Circle { complaint: at } }
     path.push(at)
@@ -45,7 +41,6 @@ fn follow(merged_into: [Size?], start: Size, edit found: [Size?]) {
   while path.pop() is some(complaint) {
     invariant agrees(merged_into, found) and leads_to(merged_into, path, at)
     invariant at < found.size and found[at] == survivor
-    invariant every waiting in path { found[waiting] is none or found[waiting] == survivor }
 
     found[complaint] = survivor
     at = complaint

@@ -46,12 +46,21 @@ pub fn save(report: Report, table_file: Path, explanation_file: Path) {
 }
 
 fn save_explanation(file: Path, explanation: Str) {
+  claim if succeeds {
+    io.save_new_private(_, explanation.bytes, _) returned _
+      or confirm_saved(_, explanation) returned _
+  }
+
   io.save_new_private(file, explanation) catch io.Error { reason: :exists, .. } {
     confirm_saved(file, explanation)
   }
 }
 
 fn confirm_saved(file: Path, contents: Str) {
+  claim if succeeds {
+    any io.read(_, _) returned found { found == contents.bytes }
+  }
+
   if io.read(file) != contents.bytes { fail Refusal.taken("{file}") }
   io.sync_parent(file)  // The run that saved it may have been killed before it got this far.
 }

@@ -15,6 +15,8 @@ fn complaint(id: Str, region: Str, verdict: Str, merged: Str = "null") -> Text {
     """
 }
 
+fn merge(into: Str) -> Text { "\{\"into\": \"{into}\", \"at\": \"2026-11-03T00:00:00Z\"}" }
+
 fn reversal(id: Str, case_id: Str, day: Str) -> Text {
   """
     \{"id": "{id}", "case_id": "{case_id}", "outcome": "reversed_to_dismissed",
@@ -29,43 +31,82 @@ fn some_complaints() -> List<Text> {
       10,
       n => complaint("s{n}", "South", if n < 5 { "upheld" } else { "dismissed" }),
     )
-    + [complaint("twin", "South", "upheld", `{"into": "n0", "at": "2026-11-03T00:00:00Z"}`)]
+    + [complaint("twin", "South", "upheld", merge("n0"))]
 }
 
-// One of North's cases is reversed before the cutoff, and another after it.
+// One of North's cases is reversed before the cutoff, and two more after it.
 fn some_appeals() -> List<Text> {
-  [reversal("a1", "twin", "2027-01-05"), reversal("a2", "n1", "2027-01-08")]
+  [
+    reversal("a1", "twin", "2027-01-05"),
+    reversal("a2", "n1", "2027-01-08"),
+    reversal("a3", "n2", "2027-01-09"),
+  ]
 }
 
-// The server that's named by `short` loses its last record, but still counts it in its total.
-shared type FakeServers { short: Text = "" }
+// What can be wrong with one page, and what the command says about it.
+table Flaw       | message: Str {
+  newer_snapshot | "it changed between two pages"
+  other_total    | "it changed between two pages"
+  lost_record    | ""
+  extra_record   | "its total is"
+  repeated_id    | "twice"
+  cut_off        | ""
+  unknown_field  | "isn't allowed here"
+  server_error   | "500"
+}
+
+// Each listing has three pages. Only the server that's named by `odd` is affected by the rest.
+shared type FakeServers {
+  odd: Text = "",
+  as_of: Text = "2027-01-09T00:00:00Z",
+  flaw: (Flaw, Size)? = none,
+}
 
 FakeServers is Peers {
   fn respond(edit self, request: PeerRequest) -> FakeResponse {
     expect request.header("authorization") == "Bearer {request.peer}-placeholder"
-    var records = match (request.peer[..], request.route[..]) {
-      ("moderation", ["GET", "cases"]) => some_complaints()
-      ("appeals", ["GET", "appeals"]) => some_appeals()
+    (records, page_size) = match (request.peer[..], request.route[..]) {
+      ("moderation", ["GET", "cases"]) => (some_complaints(), 7)
+      ("appeals", ["GET", "appeals"]) => (some_appeals(), 1)
       else => return FakeResponse { status: 404 }
     }
 
-    total = records.size
-    if request.peer == @short { records.truncate(total - 1) }
-
     // The cursor has characters that mean something in a URL.
-    start = (request.query.get("cursor") else "a+b&0").trim_prefix("a+b&").to_int()
+    page = (request.query.get("cursor") else "a+b&0").trim_prefix("a+b&").to_int()
       else return FakeResponse { status: 400 }
-    end = min(start + 7, records.size)
-    next = if end < records.size { "\"a+b&{end}\"" } else { "null" }
+    next = if page < 2 { "\"a+b&{page + 1}\"" } else { "null" }
+    var items = copy records[page * page_size..min((page + 1) * page_size, records.size)]
+    var as_of = if request.peer == @odd { @as_of } else { "2027-01-09T00:00:00Z" }
+    var total = records.size, end = "}"
+    if request.peer == @odd and @flaw is some((flaw, flawed_page)) and flawed_page == page {
+      match flaw {
+        :newer_snapshot => as_of = "2027-01-09T00:00:01Z"
+        :other_total => total += 1
+        :lost_record => items.truncate(items.size - 1)
+        :extra_record => items.push(items[0].replace(`"id": "`, `"id": "extra-`))
+        :repeated_id => items[0] = records[(page + 1) % 3 * page_size]
+        :cut_off => end = ""
+        :unknown_field => items[0] = items[0].replace(`"id"`, `"surprise": 1, "id"`)
+        :server_error => return FakeResponse { status: 500 }
+      }
+    }
+
     body = """
-      \{"as_of": "2027-01-09T00:00:00Z", "total": {total}, "next": {next},
-      "items": [{records[start..end].join(",")}]}
+      \{"as_of": "{as_of}", "total": {total}, "next": {next}, "items": [{items.join(",")}]{end}
       """
     FakeResponse { body }
   }
 }
 
-fn FakeServers.cut_short(edit self, server: Str) { @short = server }
+fn FakeServers.spoil(edit self, server: Str, flaw: Flaw, page: Size) {
+  @odd = server
+  @flaw = (flaw, page)
+}
+
+fn FakeServers.take_snapshot(edit self, server: Str, as_of: Str) {
+  @odd = server
+  @as_of = as_of
+}
 
 with Peers = FakeServers {}
 
@@ -105,9 +146,9 @@ fn expect_published() {
   expect read_file("why.csv") == expected_explanation
 }
 
-fn expect_refused(arguments: Str, exit_code: Int, message: Str) {
+fn expect_refused(arguments: Str, exit_code: Int, message: Str, detail: Str = "") {
   run = run_command(arguments)
-  expect run.exit_code == exit_code and run.stderr.contains(message)
+  expect run.exit_code == exit_code and run.stderr.contains(message) and run.stderr.contains(detail)
   expect read_file("table.csv") is none and read_file("why.csv") is none
 }
 
@@ -130,8 +171,28 @@ test "a higher threshold hides more" {
 test "nothing is published if either listing lacks a record" {
   server = each("moderation", "appeals")
   with_servers(() => {
-    Peers.cut_short(server)
+    Peers.spoil(server, :lost_record, 2)
     expect_refused(command, 1, "the {server} server's listing: its total is")
+  })
+}
+
+test "nothing is published if any page of either listing is damaged, or differs from the rest" {
+  (server, flaw, page) = (each("moderation", "appeals"), each(Flaw.all), each(0, 1, 2))
+  with_servers(() => {
+    Peers.spoil(server, flaw, page)
+    expect_refused(command, 1, "the {server} server's listing: ", flaw.message)
+  })
+}
+
+test "each server's snapshot has to reach the cutoff, and needn't go further" {
+  server = each("moderation", "appeals")
+  with_servers(() => {
+    Peers.take_snapshot(server, "2027-01-06T23:59:59.999Z")
+    expect_refused(command, 1, "the {server} server's listing: it only goes up to")
+
+    Peers.take_snapshot(server, "2027-01-07T00:00:00Z")
+    expect run_command(command).exit_code == 0
+    expect_published()
   })
 }
 
@@ -152,9 +213,26 @@ test "nothing is published from a listing that's old, damaged or has a strange r
     (page.replace("RECORD", record.replace("merged", "merged_into")), "Did you mean merged?"),
     (page.replace("RECORD", record.replace("North", " ")), "can't be blank"),
     (page.replace("RECORD", record), "appeal a1 is about case twin"),
+    (page.replace("RECORD", record.replace("null", merge("gone"))), "merged into case gone"),
+    (page.replace("RECORD", record.replace("null", merge("n0"))), "lead back to it"),
   )
   with_servers(() => {
     set_peer_behavior("moderation", Behavior { body })
+    expect_refused(command, 1, message)
+  })
+}
+
+test "nothing is published from an appeal that's strange, or that has no decision to reverse" {
+  page = `{"as_of": "2027-01-09T00:00:00Z", "total": 1, "items": [RECORD]}`
+  record = reversal("a1", "n0", "2027-01-05")
+  (strange, message) = each(
+    (record.replace("reversed_to_dismissed", "reversed"), "the appeals server's listing"),
+    (record.replace("2027-01-05", "2027-02-30"), "the appeals server's listing"),
+    (record.replace("n0", "gone"), "appeal a1 is about case gone"),
+    (record.replace("2027-01-05", "2026-11-02"), "an appeal reversed case n0"),
+  )
+  with_servers(() => {
+    set_peer_behavior("appeals", Behavior { body: page.replace("RECORD", strange) })
     expect_refused(command, 1, message)
   })
 }

@@ -271,6 +271,13 @@ test "the explanation can't be saved as the table" {
   })
 }
 
+test "whatever fails, two names for one file never leave the explanation in the table's place" {
+  with_servers(() => {
+    _ = simulate(() => run_command(command.replace("why.csv", "./table.csv")))
+    expect read_file("table.csv") is none
+  })
+}
+
 test "no table is published if its explanation can't be saved" {
   with_servers(() => expect_refused(command.replace("why.csv", "missing/why.csv"), 3, "missing"))
 }

@@ -29,12 +29,15 @@ pub fn save(report: Report, table_file: Path, explanation_file: Path) {
     io.remove,
   ]
 
+  // This resolves links and dots, even if neither file exists yet.
+  if io.is_within(table_file, explanation_file) { fail Refusal.same_file }
+
   // Asking first keeps a refused run from leaving an explanation of some other table.
   if io.exists(table_file) { confirm_saved(table_file, report.public_table) }
 
   save_explanation(explanation_file, report.explanation)
 
-  // Two paths can only be seen to name one file once it exists.
+  // Where a disk ignores case, two paths can only be seen to name one file once it exists.
   if io.is_same_file(table_file, explanation_file) {
     io.remove(explanation_file)
     fail Refusal.same_file

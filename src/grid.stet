@@ -9,9 +9,29 @@ pub type Grid {
   pub readonly counts: List<List<Size>>,
 }
   claim @height > 0 and @width > 0 and has_shape(@counts, @height, @width)
+  claim adds_up(@counts, @height, @width)
 
 pub spec fn has_shape<T: Exact>(rows: [List<T>], height: Int, width: Int) -> Bool {
   rows.size == height and every row in rows { row.size == width }
+}
+
+// The last cell of every row and every column is the sum of the others.
+pub spec fn adds_up(counts: [List<Int>], height: Int, width: Int) -> Bool {
+  height > 0 and width > 0 and has_shape(counts, height, width)
+    and every row in 0..height { counts[row][width - 1] == row_sum(counts, row, width - 1) }
+    and every column in 0..width {
+      counts[height - 1][column] == column_sum(counts, column, height - 1)
+    }
+}
+
+pub spec fn row_sum(counts: [List<Int>], row: Int, end: Int) -> Int {
+  require 0 <= row < counts.size and 0 <= end <= counts[row].size
+  counts[row][..end].sum()
+}
+
+pub spec fn column_sum(counts: [List<Int>], column: Int, end: Int) -> Int {
+  require 0 <= end <= counts.size, every line in counts { 0 <= column < line.size }
+  counts[..end].sum(line => line[column])
 }
 
 // Counts the cases, given the cell of each. `rows` and `columns` don't include the totals.
@@ -31,6 +51,7 @@ pub fn Grid.of(rows: Size, columns: Size, cases: [Cell]) -> Grid {
   var counts = List.filled(rows + 1, List<Size>.filled(columns + 1, 0))
   for done, case in cases {
     invariant has_shape(counts, rows + 1, columns + 1)
+    invariant adds_up(counts, rows + 1, columns + 1)
     invariant every row in 0..=rows {
       every column in 0..=columns {
         counts[row][column] == cases[..done].count(

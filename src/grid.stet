@@ -17,7 +17,9 @@ pub spec fn has_shape<T: Exact>(rows: [List<T>], height: Int, width: Int) -> Boo
 
 // The last cell of every row and every column is the sum of the others.
 pub spec fn adds_up(counts: [List<Int>], height: Int, width: Int) -> Bool {
-  height > 0 and width > 0 and has_shape(counts, height, width)
+  height > 0
+    and width > 0
+    and has_shape(counts, height, width)
     and every row in 0..height { counts[row][width - 1] == row_sum(counts, row, width - 1) }
     and every column in 0..width {
       counts[height - 1][column] == column_sum(counts, column, height - 1)
@@ -26,11 +28,13 @@ pub spec fn adds_up(counts: [List<Int>], height: Int, width: Int) -> Bool {
 
 pub spec fn row_sum(counts: [List<Int>], row: Int, end: Int) -> Int {
   require 0 <= row < counts.size and 0 <= end <= counts[row].size
+
   counts[row][..end].sum()
 }
 
 pub spec fn column_sum(counts: [List<Int>], column: Int, end: Int) -> Int {
   require 0 <= end <= counts.size, every line in counts { 0 <= column < line.size }
+
   counts[..end].sum(line => line[column])
 }
 

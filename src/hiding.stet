@@ -51,7 +51,8 @@ fn protected_by_each(grid: Grid, threshold: Threshold) -> List<List<Cell?>> {
     for column, count in line {
       if not is_small(count, threshold) or protected[row][column] is not none { continue }
       small = Cell { row, column }
-      for cell in loops.cheapest_through(small, grid, is_hidden) {
+      for turn in loops.cheapest_through(small, grid, is_hidden) {
+        cell = turn.cell
         is_hidden[cell.row][cell.column] = true
         if protected[cell.row][cell.column] is none { protected[cell.row][cell.column] = small }
       }

@@ -1,12 +1,7 @@
-// Finds the cells that have to be hidden along with a small one.
-//
-// A loop is a closed tour of cells that goes along a row, then a column, then a row, and so on. One
-// case can be shifted around it, by raising some of its cells by one and lowering the others, so
-// that every row and column still adds up. If the whole loop is hidden, a reader can't tell the
-// shifted table from the true one, and so can't work out any count on it.
-//
-// A reader knows that zeros are never hidden. So a loop has no zero on it, and never lowers a 1.
+// Finds the cells that have to be hidden along with a small one. shifts.stet says what a loop is,
+// and why hiding one is enough.
 import ./grid { Cell, Grid }
+import ./shifts { Turn, is_loop, is_on }
 
 // A row or a column. The rows are numbered first, and then the columns.
 type Line = Size
@@ -20,8 +15,9 @@ data Route { lines: List<Line>, cost: Cost }
 
 // Returns the cheapest loop through a cell that isn't zero. There's always one, since a case could
 // be added to a cell, to its two totals and to the grand total.
-pub fn cheapest_through(cell: Cell, grid: Grid, is_hidden: [List<Bool>]) -> List<Cell> {
+pub fn cheapest_through(cell: Cell, grid: Grid, is_hidden: [List<Bool>]) -> List<Turn> {
   require grid.count(cell) > 0
+  claim is_loop(result, grid) and is_on(cell, result)
 
   (row, column) = (cell.row, grid.height + cell.column)
   var best: Route? = none
@@ -31,7 +27,11 @@ pub fn cheapest_through(cell: Cell, grid: Grid, is_hidden: [List<Bool>]) -> List
   }
 
   lines = best?.lines else panic("every cell that isn't zero is on a loop")
-  List.filled_by(lines.size, at => crossing(grid, lines[at], lines[(at + 1) % lines.size]))
+  turns = List.filled_by(lines.size, at => turn(grid, lines[(at + 1) % lines.size], lines[at]))
+
+  // The search isn't proved, so its answer is checked.
+  if not (is_loop(turns, grid) and is_on(cell, turns)) { panic("the search finds a true loop") }
+  turns
 }
 
 fn crossing(grid: Grid, one: Line, other: Line) -> Cell {
@@ -41,11 +41,16 @@ fn crossing(grid: Grid, one: Line, other: Line) -> Cell {
 // Turning from a row into a column raises the cell where they cross, and the opposite turn lowers
 // it. For the total of a row or a column it's the other way around, since that's on the other side
 // of the sum. The grand total is on the other side twice.
-fn can_turn(grid: Grid, from: Line, to: Line) -> Bool {
+fn turn(grid: Grid, from: Line, to: Line) -> Turn {
   cell = crossing(grid, from, to)
   is_margin = (cell.row == grid.height - 1) != (cell.column == grid.width - 1)
   is_raised = (from < grid.height) != is_margin
-  grid.count(cell) >= if is_raised { 1 } else { 2 }
+  Turn { cell, change: if is_raised { 1 } else { -1 } }
+}
+
+fn can_turn(grid: Grid, from: Line, to: Line) -> Bool {
+  Turn { cell, change } = turn(grid, from, to)
+  grid.count(cell) >= if change == 1 { 1 } else { 2 }
 }
 
 fn Cost.plus_hiding(self, cell: Cell, grid: Grid) -> Cost {

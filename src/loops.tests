@@ -5,8 +5,8 @@ fn drawn(counts: [List<Int>]) -> Text {
   grid = grid_of(counts)
   is_hidden = grid.counts.map(line => line.map(count => 0 < count < 5))
   var picture = List.filled(grid.height, List<Str>.filled(grid.width, "."))
-  for cell in cheapest_through(Cell { row: 0, column: 0 }, grid, is_hidden) {
-    picture[cell.row][cell.column] = "x"
+  for step in cheapest_through(Cell { row: 0, column: 0 }, grid, is_hidden) {
+    picture[step.cell.row][step.cell.column] = "x"
   }
 
   picture.map(line => line.join("")).join(" ")

@@ -1,0 +1,156 @@
+// Checks a loop, and proves that one which passes gives a reader a second table to choose from.
+//
+// A loop is a closed tour of cells that goes along a row, then a column, then a row, and so on. One
+// case can be shifted around it, by raising some of its cells by one and lowering the others, so
+// that every row and column still adds up. If the whole loop is hidden, a reader can't tell the
+// shifted table from the true one by its sums, and so can't work out any count on it.
+//
+// A reader knows that zeros are never hidden. So a loop has no zero on it, and never lowers a 1.
+import ./grid { Cell, Grid, adds_up, column_sum, has_shape, row_sum }
+
+// A cell of a loop, and what the shift adds to it.
+pub data Turn { cell: Cell, change: Change }
+pub type Change = Int where it == 1 or it == -1
+
+// True if the turns are one closed tour, in order, around which a case can be shifted.
+pub fn is_loop(turns: [Turn], grid: Grid) -> Bool {
+  every at, turn in turns {
+    turn.cell.row < grid.height
+      and turn.cell.column < grid.width
+      and grid.count(turn.cell) > 0
+      and grid.count(turn.cell) + turn.change > 0
+      and (at == 0 or share_a_line(turns[at - 1].cell, turn.cell))
+      and turns.count(other => other.cell == turn.cell) == 1
+      and turns.count(other => other.cell.row == turn.cell.row) == 2
+      and turns.count(other => other.cell.column == turn.cell.column) == 2
+      and turns.sum(other => other.effect_on_row(turn.cell.row, grid.width)) == 0
+      and turns.sum(other => other.effect_on_column(turn.cell.column, grid.height)) == 0
+  }
+}
+
+fn share_a_line(one: Cell, other: Cell) -> Bool {
+  one.row == other.row or one.column == other.column
+}
+
+// How much this turn adds to the row's sum, less what it adds to the row's total.
+fn Turn.effect_on_row(self, row: Int, width: Size) -> Int {
+  if @cell.row != row { 0 } else if @cell.column == width - 1 { -@change } else { @change }
+}
+
+fn Turn.effect_on_column(self, column: Int, height: Size) -> Int {
+  if @cell.column != column { 0 } else if @cell.row == height - 1 { -@change } else { @change }
+}
+
+pub fn is_on(cell: Cell, turns: [Turn]) -> Bool { turns.any(turn => turn.cell == cell) }
+
+// The counts after the shift.
+pub spec fn shifted(grid: Grid, turns: [Turn]) -> [List<Int>] {
+  require every turn in turns {
+    turn.cell.row < grid.height and turn.cell.column < grid.width
+  }
+
+  claim has_shape(result, grid.height, grid.width)
+
+  last = turns.last() else return grid.counts
+  before = shifted(grid, turns[..turns.size - 1])
+  line = before[last.cell.row]
+  before.with_item_at(
+    last.cell.row,
+    line.with_item_at(last.cell.column, line[last.cell.column] + last.change),
+  )
+}
+
+// The shifted table adds up. It differs from the true one in just the loop's cells, and none of
+// those becomes a zero.
+pub proof fn shift_gives_another_table(grid: Grid, turns: [Turn]) {
+  require is_loop(turns, grid)
+  claim adds_up(shifted(grid, turns), grid.height, grid.width)
+  claim every row in 0..grid.height {
+    every column in 0..grid.width {
+      if is_on(Cell { row, column }, turns) {
+        0 < shifted(grid, turns)[row][column]
+          and shifted(grid, turns)[row][column] != grid.counts[row][column]
+      } else {
+        shifted(grid, turns)[row][column] == grid.counts[row][column]
+      }
+    }
+  }
+
+  spec other = shifted(grid, turns)
+  prove every row in 0..grid.height {
+    other[row][grid.width - 1] == row_sum(other, row, grid.width - 1)
+  } by {
+    row_after_shift(grid, turns, row)
+    prove turns.sum(turn => turn.effect_on_row(row, grid.width)) == 0 by {
+      cases turns.any(turn => turn.cell.row == row)
+    }
+  }
+
+  prove every column in 0..grid.width {
+    other[grid.height - 1][column] == column_sum(other, column, grid.height - 1)
+  } by {
+    column_after_shift(grid, turns, column)
+    prove turns.sum(turn => turn.effect_on_column(column, grid.height)) == 0 by {
+      cases turns.any(turn => turn.cell.column == column)
+    }
+  }
+
+  prove every row in 0..grid.height {
+    every column in 0..grid.width {
+      if is_on(Cell { row, column }, turns) {
+        0 < other[row][column] and other[row][column] != grid.counts[row][column]
+      } else {
+        other[row][column] == grid.counts[row][column]
+      }
+    }
+  } by {
+    cell_after_shift(grid, turns, Cell { row, column })
+  }
+}
+
+proof fn row_after_shift(grid: Grid, turns: [Turn], row: Int) {
+  require every turn in turns {
+    turn.cell.row < grid.height and turn.cell.column < grid.width
+  }
+
+  require 0 <= row < grid.height
+  claim row_sum(shifted(grid, turns), row, grid.width - 1)
+      - shifted(grid, turns)[row][grid.width - 1]
+    == turns.sum(turn => turn.effect_on_row(row, grid.width))
+
+  if turns.size > 0 { row_after_shift(grid, turns[..turns.size - 1], row) }
+}
+
+proof fn column_after_shift(grid: Grid, turns: [Turn], column: Int) {
+  require every turn in turns {
+    turn.cell.row < grid.height and turn.cell.column < grid.width
+  }
+
+  require 0 <= column < grid.width
+  claim column_sum(shifted(grid, turns), column, grid.height - 1)
+      - shifted(grid, turns)[grid.height - 1][column]
+    == turns.sum(turn => turn.effect_on_column(column, grid.height))
+
+  if turns.size > 0 { column_after_shift(grid, turns[..turns.size - 1], column) }
+}
+
+proof fn cell_after_shift(grid: Grid, turns: [Turn], cell: Cell) {
+  require every turn in turns {
+    turn.cell.row < grid.height and turn.cell.column < grid.width
+  }
+
+  require cell.row < grid.height and cell.column < grid.width
+  claim if not is_on(cell, turns) {
+    shifted(grid, turns)[cell.row][cell.column] == grid.count(cell)
+  }
+
+  claim if turns.count(turn => turn.cell == cell) == 1 {
+    every turn in turns {
+      if turn.cell == cell {
+        shifted(grid, turns)[cell.row][cell.column] == grid.count(cell) + turn.change
+      }
+    }
+  }
+
+  if turns.size > 0 { cell_after_shift(grid, turns[..turns.size - 1], cell) }
+}

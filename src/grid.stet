@@ -74,6 +74,8 @@ pub fn Grid.of(rows: Size, columns: Size, cases: [Cell]) -> Grid {
   Grid { height: rows + 1, width: columns + 1, counts }
 }
 
+pub fn Grid.has(self, cell: Cell) -> Bool { cell.row < @height and cell.column < @width }
+
 pub fn Grid.count(self, cell: Cell) -> Size { @counts[cell.row][cell.column] }
 
 pub fn Grid.is_total(self, cell: Cell) -> Bool {

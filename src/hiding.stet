@@ -1,6 +1,9 @@
 // Decides which cells to hide, and why.
-import ./grid { Cell, Grid, has_shape }
-import ./loops
+part proofs/hiding
+
+import ./cover { Cover }
+import ./grid { Cell, Grid, adds_up, has_shape }
+import ./shifts { Turn, is_loop, is_on }
 
 // The smallest count, other than zero, that may be shown. With 2, every small count would be known
 // to be a 1.
@@ -26,40 +29,31 @@ pub fn hide(grid: Grid, threshold: Threshold) -> List<List<Figure>> {
   claim every line in result { line.count(figure => figure is :hidden(_)) != 1 }
   claim every column in 0..grid.width { result.count(line => line[column] is :hidden(_)) != 1 }
 
-  protected = protected_by_each(grid, threshold)
+  // A hidden count can't be worked out, since another one would fit all that's published.
+  claim every row in 0..grid.height {
+    every column in 0..grid.width {
+      if result[row][column] is :hidden(_) { could_differ(Cell { row, column }, grid, result) }
+    }
+  }
+
+  // A zero is never hidden, and nor is anything else without a reason.
+  claim has_true_reasons(result, grid, threshold)
+
+  cover = Cover.of(grid, threshold)
   figures = List.filled_by(grid.height, row => List.filled_by(grid.width, column => {
-    figure_for(grid.counts[row][column], threshold, protected[row][column])
+    figure_for(grid.counts[row][column], threshold, cover.protected[row][column])
   }))
 
+  proof cover_keeps_secrets(cover, grid, threshold, figures)
   if has_lone_hidden_cell(figures, grid.width) { panic("a loop hides two cells of each line") }
   figures
 }
 
-fn is_small(count: Size, threshold: Threshold) -> Bool { 0 < count < threshold }
+pub fn is_small(count: Size, threshold: Threshold) -> Bool { 0 < count < threshold }
 
 fn figure_for(count: Size, threshold: Threshold, protected: Cell?) -> Figure {
   if is_small(count, threshold) { return :hidden(:small) }
   if protected is some(cell) { :hidden(:protects(cell)) } else { :shown(count) }
-}
-
-// Puts every small cell on a loop. For each cell that's on one, returns the small cell that its
-// first loop was chosen for.
-fn protected_by_each(grid: Grid, threshold: Threshold) -> List<List<Cell?>> {
-  var is_hidden = grid.counts.map(line => line.map(count => is_small(count, threshold)))
-  var protected = List.filled(grid.height, List<Cell?>.filled(grid.width, none))
-  for row, line in grid.counts {
-    for column, count in line {
-      if not is_small(count, threshold) or protected[row][column] is not none { continue }
-      small = Cell { row, column }
-      for turn in loops.cheapest_through(small, grid, is_hidden) {
-        cell = turn.cell
-        is_hidden[cell.row][cell.column] = true
-        if protected[cell.row][cell.column] is none { protected[cell.row][cell.column] = small }
-      }
-    }
-  }
-
-  protected
 }
 
 fn has_lone_hidden_cell(figures: [List<Figure>], width: Size) -> Bool {
@@ -69,4 +63,69 @@ fn has_lone_hidden_cell(figures: [List<Figure>], width: Size) -> Bool {
   }
 
   false
+}
+
+// ## What the claims mean
+
+pub spec data Guess { counts: List<List<Int>> }
+
+// True if a reader can't rule out a table that has another count in this cell. The reader knows
+// that every row and column adds up, that what's shown is true, and that no hidden count is zero.
+// One who also knows how the hidden cells were chosen can rule out more.
+pub spec fn could_differ(cell: Cell, grid: Grid, figures: [List<Figure>]) -> Bool {
+  require grid.has(cell), has_shape(figures, grid.height, grid.width)
+
+  any guess: Guess {
+    adds_up(guess.counts, grid.height, grid.width)
+      and guess.counts[cell.row][cell.column] != grid.count(cell)
+      and every row in 0..grid.height {
+        every column in 0..grid.width {
+          match figures[row][column] {
+            :shown(count) => guess.counts[row][column] == count
+            :hidden(_) => guess.counts[row][column] > 0
+          }
+        }
+      }
+  }
+}
+
+// True if each hidden cell is either small, or on the loop of the small cell that it names.
+pub spec fn has_true_reasons(figures: [List<Figure>], grid: Grid, threshold: Threshold) -> Bool {
+  opaque
+
+  require has_shape(figures, grid.height, grid.width)
+
+  every row in 0..grid.height {
+    every column in 0..grid.width {
+      match figures[row][column] {
+        :shown(_) => true
+        :hidden(:small) => 0 < grid.counts[row][column] < threshold
+        :hidden(:protects(small)) => grid.counts[row][column] >= threshold
+          and grid.has(small)
+          and 0 < grid.count(small) < threshold
+          and is_one_hidden_loop(small, grid, figures)
+      }
+    }
+  }
+}
+
+// True if all that's hidden for this small cell is on a single loop through it. So it costs no
+// row or column more than two cells.
+pub spec fn is_one_hidden_loop(small: Cell, grid: Grid, figures: [List<Figure>]) -> Bool {
+  require has_shape(figures, grid.height, grid.width)
+
+  any turns: List<Turn> {
+    is_hidden_loop(turns, grid, figures) and is_on(small, turns) and every row in 0..grid.height {
+      every column in 0..grid.width {
+        if figures[row][column] == :hidden(:protects(small)) { is_on(Cell { row, column }, turns) }
+      }
+    }
+  }
+}
+
+pub spec fn is_hidden_loop(turns: [Turn], grid: Grid, figures: [List<Figure>]) -> Bool {
+  require has_shape(figures, grid.height, grid.width)
+
+  is_loop(turns, grid)
+    and every turn in turns { figures[turn.cell.row][turn.cell.column] is :hidden(_) }
 }

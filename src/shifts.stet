@@ -15,8 +15,7 @@ pub type Change = Int where it == 1 or it == -1
 // True if the turns are one closed tour, in order, around which a case can be shifted.
 pub fn is_loop(turns: [Turn], grid: Grid) -> Bool {
   every at, turn in turns {
-    turn.cell.row < grid.height
-      and turn.cell.column < grid.width
+    grid.has(turn.cell)
       and grid.count(turn.cell) > 0
       and grid.count(turn.cell) + turn.change > 0
       and (at == 0 or share_a_line(turns[at - 1].cell, turn.cell))
@@ -45,9 +44,7 @@ pub fn is_on(cell: Cell, turns: [Turn]) -> Bool { turns.any(turn => turn.cell ==
 
 // The counts after the shift.
 pub spec fn shifted(grid: Grid, turns: [Turn]) -> [List<Int>] {
-  require every turn in turns {
-    turn.cell.row < grid.height and turn.cell.column < grid.width
-  }
+  require every turn in turns { grid.has(turn.cell) }
 
   claim has_shape(result, grid.height, grid.width)
 
@@ -109,9 +106,7 @@ pub proof fn shift_gives_another_table(grid: Grid, turns: [Turn]) {
 }
 
 proof fn row_after_shift(grid: Grid, turns: [Turn], row: Int) {
-  require every turn in turns {
-    turn.cell.row < grid.height and turn.cell.column < grid.width
-  }
+  require every turn in turns { grid.has(turn.cell) }
 
   require 0 <= row < grid.height
   claim row_sum(shifted(grid, turns), row, grid.width - 1)
@@ -122,9 +117,7 @@ proof fn row_after_shift(grid: Grid, turns: [Turn], row: Int) {
 }
 
 proof fn column_after_shift(grid: Grid, turns: [Turn], column: Int) {
-  require every turn in turns {
-    turn.cell.row < grid.height and turn.cell.column < grid.width
-  }
+  require every turn in turns { grid.has(turn.cell) }
 
   require 0 <= column < grid.width
   claim column_sum(shifted(grid, turns), column, grid.height - 1)
@@ -135,11 +128,9 @@ proof fn column_after_shift(grid: Grid, turns: [Turn], column: Int) {
 }
 
 proof fn cell_after_shift(grid: Grid, turns: [Turn], cell: Cell) {
-  require every turn in turns {
-    turn.cell.row < grid.height and turn.cell.column < grid.width
-  }
+  require every turn in turns { grid.has(turn.cell) }
 
-  require cell.row < grid.height and cell.column < grid.width
+  require grid.has(cell)
   claim if not is_on(cell, turns) {
     shifted(grid, turns)[cell.row][cell.column] == grid.count(cell)
   }

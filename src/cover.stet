@@ -1,0 +1,100 @@
+// Puts every small cell on a loop.
+import ./grid { Cell, Grid, has_shape }
+import ./hiding { Threshold, is_small }
+import ./loops
+import ./shifts { Turn, is_loop, is_on }
+
+// `loops` has each loop by the small cell that it was chosen for. For each cell that's on a loop,
+// `protected` has the small cell that its first was chosen for.
+pub data Cover { loops: Map<Cell, List<Turn>>, protected: List<List<Cell?>> }
+
+// Each loop is a true one through a small cell, and the protected cells are just those on the
+// loops.
+pub spec fn Cover.is_sound(self, grid: Grid, threshold: Threshold) -> Bool {
+  has_shape(@protected, grid.height, grid.width)
+    and every small, turns in @loops {
+      is_loop(turns, grid)
+        and is_on(small, turns)
+        and grid.has(small)
+        and is_small(grid.count(small), threshold)
+        and every turn in turns { @protected[turn.cell.row][turn.cell.column] is not none }
+    }
+    and every row in 0..grid.height {
+      every column in 0..grid.width {
+        if @protected[row][column] is some(small) {
+          @loops.has(small) and is_on(Cell { row, column }, @loops[small])
+        }
+      }
+    }
+}
+
+pub fn Cover.of(grid: Grid, threshold: Threshold) -> Cover {
+  claim result.is_sound(grid, threshold)
+  claim every row in 0..grid.height { result.has_small_cells(row, grid.width, grid, threshold) }
+
+  var is_hidden = grid.counts.map(line => line.map(count => is_small(count, threshold)))
+  var cover = Cover {
+    loops: Map(),
+    protected: List.filled(grid.height, List<Cell?>.filled(grid.width, none)),
+  }
+
+  for row, line in grid.counts {
+    invariant cover.is_sound(grid, threshold)
+    invariant every above in 0..row { cover.has_small_cells(above, grid.width, grid, threshold) }
+
+    for column, count in line {
+      invariant cover.is_sound(grid, threshold)
+      invariant every above in 0..row { cover.has_small_cells(above, grid.width, grid, threshold) }
+      invariant cover.has_small_cells(row, column, grid, threshold)
+
+      if not is_small(count, threshold) or cover.protected[row][column] is not none { continue }
+      small = Cell { row, column }
+      turns = loops.cheapest_through(small, grid, is_hidden)
+      for turn in turns { is_hidden[turn.cell.row][turn.cell.column] = true }
+      mark(turns, small, edit cover.protected)
+      prove not cover.loops.has(small)
+      cover.loops[small] = turns
+    }
+  }
+
+  cover
+}
+
+// The row's small cells are protected, as far as the column `end`.
+pub spec fn Cover.has_small_cells(
+  self,
+  row: Int,
+  end: Int,
+  grid: Grid,
+  threshold: Threshold,
+) -> Bool {
+  require has_shape(@protected, grid.height, grid.width), 0 <= row < grid.height, end <= grid.width
+
+  every column in 0..end {
+    if is_small(grid.counts[row][column], threshold) { @protected[row][column] is not none }
+  }
+}
+
+fn mark(turns: [Turn], small: Cell, edit protected: [List<Cell?>]) {
+  claim is_marked(protected, old protected, turns, small)
+
+  for done, turn in turns {
+    invariant is_marked(protected, old protected, turns[..done], small)
+
+    cell = turn.cell
+    if protected[cell.row][cell.column] is none { protected[cell.row][cell.column] = small }
+  }
+}
+
+spec fn is_marked(now: [List<Cell?>], before: [List<Cell?>], turns: [Turn], small: Cell) -> Bool {
+  now.size == before.size and every row in 0..before.size {
+    now[row].size == before[row].size and every column in 0..before[row].size {
+      now[row][column]
+        == if before[row][column] is none and is_on(Cell { row, column }, turns) {
+          some(small)
+        } else {
+          before[row][column]
+        }
+    }
+  }
+}

@@ -1,3 +1,4 @@
+import random
 import ./grids { grid_of }
 
 // Draws a small cell as s, and one that's hidden to protect another as p.
@@ -125,4 +126,82 @@ test "the last check finds a lone cell in a row or in a column" {
   expect has_lone_hidden_cell([[hidden, shown], [hidden, shown]], 2)
   expect has_lone_hidden_cell([[hidden, hidden], [shown, shown]], 2)
   expect not has_lone_hidden_cell([[hidden, hidden], [hidden, hidden]], 2)
+}
+
+// ## Tables of a real size
+
+// Returns the hidden cells that follow from adding and subtracting rows and columns, by Gaussian
+// elimination. It knows nothing of loops. With such sums, a pivot is always 1 or -1.
+fn solved_by_subtraction(figures: [List<Figure>]) -> List<Cell> {
+  (height, width) = (figures.size, figures[0].size)
+  var unknowns = List<Cell>()
+  for row, line in figures {
+    for column, figure in line {
+      if figure is :hidden(_) { unknowns.push(Cell { row, column }) }
+    }
+  }
+
+  var sums = List.filled(height + width, List.filled(unknowns.size, 0))
+  for at, cell in unknowns {
+    sums[cell.row][at] = if cell.column == width - 1 { -1 } else { 1 }
+    sums[height + cell.column][at] = if cell.row == height - 1 { -1 } else { 1 }
+  }
+
+  for at in 0..sums.size {
+    pivot = copy sums[at]
+    lead = pivot.find_where(factor => factor != 0) else continue
+    expect pivot[lead].abs() == 1
+    for other, edit sum in sums {
+      times = sum[lead] * pivot[lead]
+      if other == at or times == 0 { continue }
+      for unknown, factor in pivot { sum[unknown] -= times * factor }
+    }
+  }
+
+  sums
+    .filter(sum => sum.count(factor => factor != 0) == 1)
+    .filter_map(sum => sum.find_where(factor => factor != 0).map(at => unknowns[at]))
+}
+
+test "subtraction does find a cell between two hidden blocks" {
+  grid = grid_of([[2, 2, 4, 9], [2, 2, 9, 9], [9, 9, 2, 2], [9, 9, 2, 2]])
+  just_small = grid.counts.map(line => line.map(count => figure_for(count, 5, none)))
+  expect solved_by_subtraction(just_small) == [Cell { row: 0, column: 2 }]
+}
+
+// The emptier a table is, the longer its loops are, and the more of its totals are hidden.
+table Fullness | percent: Int {
+  bare         | 3
+  sparse       | 8
+  patchy       | 30
+  full         | 100
+}
+
+type RealThreshold = Int where 3 <= it <= 12
+
+test "no hidden count of a 30 by 30 table follows by subtraction" (
+  seed: Int,
+  fullness: Fullness,
+  threshold: RealThreshold,
+) {
+  var rng = random.new(seed)
+  largest = 1 + rng.below(60)
+  counts = List.filled_by(30, _ => List.filled_by(30, _ => {
+    if rng.below(100) < fullness.percent { 1 + rng.below(largest) } else { 0 }
+  }))
+
+  expect solved_by_subtraction(hide(grid_of(counts), threshold)) == []
+}
+
+test "a loop may have to go through every row and column" {
+  var counts = List.filled(30, List.filled(30, 0))
+  for row in 0..30 {
+    counts[row][row] = 20
+    counts[row][(row + 1) % 30] = 20
+  }
+
+  counts[0][0] = 1
+  figures = hide(grid_of(counts), 5)
+  expect figures.map(line => line.count(figure => figure is :hidden(_))) == List.filled(30, 2) + [0]
+  expect solved_by_subtraction(figures) == []
 }

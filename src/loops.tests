@@ -32,3 +32,58 @@ test "totals are hidden when there's no other way" {
 test "two 1s in a row don't protect each other, since their sum would give both away" {
   expect drawn([[1, 1, 9], [9, 9, 9]]) == "x.x. x.x. ...."
 }
+
+// ## A model, which tries every way to move each count by one
+
+// How many totals, cells and cases would be hidden that aren't already.
+fn price(cells: [Cell], grid: Grid, is_hidden: [List<Bool>]) -> (Int, Int, Int) {
+  added = cells.filter(cell => not is_hidden[cell.row][cell.column])
+  (
+    added.count(cell => cell.row == 2 or cell.column == 3),
+    added.size,
+    added.sum(cell => grid.count(cell)),
+  )
+}
+
+// Returns the cells that differ in the table with these changes, unless a reader could rule it out.
+fn moved_cells(grid: Grid, changes: [Int]) -> List<Cell>? {
+  var moves = [[0; 4]; 3], cells = List<Cell>()
+  for at, change in changes {
+    for row in [at / 3, 2] {
+      for column in [at % 3, 3] { moves[row][column] += change }
+    }
+  }
+
+  for row, line in grid.counts {
+    for column, count in line {
+      if moves[row][column] == 0 { continue }
+      if count == 0 or count + moves[row][column] <= 0 { return none }
+      cells.push(Cell { row, column })
+    }
+  }
+
+  cells
+}
+
+type Amount = Int where 0 <= it <= 9
+
+test "no other way to protect a cell costs less" (
+  amounts: [[Amount; 3]; 2],
+  hidden: [[Bool; 4]; 3],
+) {
+  grid = grid_of(amounts.map(line => line.map(amount => Int(amount))))
+  ways = List
+    .filled_by(3.pow(6), way => List.filled_by(6, at => way / 3.pow(at) % 3 - 1))
+    .filter_map(changes => moved_cells(grid, changes))
+  for row, line in grid.counts {
+    for column, count in line {
+      if count == 0 { continue }
+      cell = Cell { row, column }
+      var is_hidden = hidden.map(flags => copy flags[..])
+      is_hidden[row][column] = true
+      found = cheapest_through(cell, grid, is_hidden).map(step => step.cell)
+      expect price(found, grid, is_hidden)
+        == ways.filter(way => way.has(cell)).map(way => price(way, grid, is_hidden)).min()
+    }
+  }
+}

@@ -113,6 +113,19 @@ assert explained == [(cell, counts[cell]) for cell, figure in figures.items() if
 for line in [*rows, *zip(*rows)]:
     assert line.count("hidden") != 1, line
 
+# No hidden count follows from adding and subtracting rows and columns. Each line's sum is a set of
+# bits, one for each of its hidden cells. Signs make no difference to which cells can be isolated.
+sums = collections.defaultdict(int)
+for bit, ((reason, decision, region), _) in enumerate(explained):
+    sums[reason, decision] |= 1 << bit
+    sums[region] |= 1 << bit
+for line in sums:
+    lead = sums[line] & -sums[line]
+    for other in sums:
+        if other != line and sums[other] & lead:
+            sums[other] ^= sums[line]
+assert all(bin(bits).count("1") != 1 for bits in sums.values())
+
 neighbors = sum(count >= 5 for _, count in explained)
 print(f"of {len(figures)} cells, {len(explained) - neighbors} are small and {neighbors} protect them")
 assert neighbors < len(rows) + len(titles), "far more was hidden than the small cells need"

@@ -3,6 +3,7 @@
 ## Open questions
 SPEC.md is a short brief, so each of these is a guess that the owner should confirm.
 
+- **Is it enough to stop subtraction?** SPEC.md asks for no more, so that's all that is done. A reader who knows how the neighbors are chosen can sometimes work out the exact hidden counts, and README.md has such a table. Stopping that reader would take another way of choosing, which would probably hide more.
 - **What do the two servers send?** No API is given, so README.md defines one.
 - **Where does the decision go in a table of regions and reasons?** Each reason has a row for each decision (upheld, dismissed, undecided), and each region has a column.
 - **Which decision stands when merged complaints disagree?** The latest on any of them, whether a moderator made it or an appeal did. So moderators mustn't dismiss a complaint just to mark it as a duplicate.

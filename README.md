@@ -1,6 +1,6 @@
 # Publishable Moderation Figures
 
-`figures` makes a quarter's public table of complaints. It reads cases from a moderation server and outcomes from an appeals server, follows merges and reversals up to a cutoff, and counts the cases by region, reason and decision. It hides small counts and the cells that would give them away, and explains each hidden cell in a private file.
+`figures` makes a quarter's public table of complaints. It reads cases from a moderation server and outcomes from an appeals server, follows merges and reversals up to a cutoff, and counts the cases by region, reason and decision. It hides small counts and the cells that would give them away by subtraction, and explains each hidden cell in a private file.
 
 ## Running it
 
@@ -28,7 +28,20 @@ why.csv has the true counts, and only its owner can read it:
 
 A file with other contents is never replaced, and it's safe to repeat a run that was interrupted. The exit code is 1 if a listing is unavailable, incomplete or inconsistent, 2 for a wrong option or setting, and 3 if a file couldn't be saved. Three million complaints take about 13 seconds and 1.6 GB of memory.
 
-Hiding keeps a reader from working out an exact count. A reader can still narrow one to a range, which may be as tight as "1 or 2".
+## Which reader is kept out
+
+Hiding keeps out a reader who has one table, adds and subtracts its numbers, and knows that a hidden count isn't zero. For that reader, every hidden cell has at least two possible counts. There may be no more than two, such as "1 or 2".
+
+**It doesn't keep out a reader who also knows how the hidden cells are chosen.** The choice depends on the counts, so that reader can try each table that fits, and see which would have had these cells hidden. Sometimes only the true one would:
+
+| | A | B | C | total |
+|-|-|-|-|-|
+| upheld | 7 | 12 | 9 | 28 |
+| dismissed | 9 | hidden (4) | hidden (7) | 20 |
+| undecided | 6 | hidden (12) | hidden (1) | 19 |
+| total | 22 | 28 | 17 | 67 |
+
+Seven tables fit these numbers, but the other six would have had different cells hidden. Nor does hiding keep out a reader who knows a hidden count from elsewhere, or who has a second table of the same quarter.
 
 ## What the servers send
 

@@ -128,6 +128,18 @@ test "the last check finds a lone cell in a row or in a column" {
   expect not has_lone_hidden_cell([[hidden, hidden], [hidden, hidden]], 2)
 }
 
+// README.md admits this with the same table. If it stops being so, README.md can promise more.
+test "a reader who knows how neighbors are chosen can rule out the other tables" {
+  published: List<Text> = ["7 12 9 28", "9 x x 20", "6 x x 19", "22 28 17 67"]
+  shifts_that_fit = [0, 1, 2, 3, 4, 5, 6].filter(shift => {
+    drawn([[7, 12, 9], [9, 4 + shift, 7 - shift], [6, 12 - shift, 1 + shift]])
+        .map(line => line.replace("s", "x").replace("p", "x"))
+      == published
+  })
+
+  expect shifts_that_fit == [0]
+}
+
 // ## Tables of a real size
 
 // Returns the hidden cells that follow from adding and subtracting rows and columns, by Gaussian

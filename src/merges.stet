@@ -1,4 +1,5 @@
 // Follows merges to the complaint that survives them. A complaint is named by its position.
+part proofs/merges
 
 // The merges lead in a circle, which this complaint is on, so that none of them survives.
 pub data Circle { complaint: Size }
@@ -14,53 +15,72 @@ pub fn survivors(merged_into: [Size?]) -> List<Size> {
     }
   }
 
+  // A survivor is where a complaint's merges end, and they're only refused if some never do.
+  claim succeeds == every complaint in 0..merged_into.size { has_end(merged_into, complaint) }
+  claim if succeeds {
+    every complaint in 0..merged_into.size { result[complaint] == end_of(merged_into, complaint) }
+  }
+
   var found = List<Size?>.filled(merged_into.size, none)
   for complaint in 0..merged_into.size { follow(merged_into, complaint, edit found) }
 
   found.map(survivor => survivor else panic("every complaint was followed"))
 }
 
+// No chain has more merges than there are complaints, unless it goes in a circle.
+pub spec fn end_of(merged_into: [Size?], complaint: Int) -> Int {
+  after_merges(merged_into, complaint, merged_into.size)
+}
+
+pub spec fn has_end(merged_into: [Size?], complaint: Int) -> Bool {
+  is_unmerged(merged_into, end_of(merged_into, complaint))
+}
+
+pub spec fn is_unmerged(merged_into: [Size?], complaint: Int) -> Bool {
+  0 <= complaint < merged_into.size and merged_into[complaint] is none
+}
+
+// Where a complaint has got to after following up to `steps` merges.
+pub spec fn after_merges(merged_into: [Size?], complaint: Int, steps: Int) -> Int {
+  decreases steps
+
+  if steps > 0 and 0 <= complaint < merged_into.size and merged_into[complaint] is some(target) {
+    after_merges(merged_into, target, steps - 1)
+  } else {
+    complaint
+  }
+}
+
 // Records the survivor for every complaint on the way from `start`, so that no merge is followed
 // twice, however long the chains are.
 fn follow(merged_into: [Size?], start: Size, edit found: [Size?]) {
   proved require agrees(merged_into, found)
-  claim agrees(merged_into, found)
+  proved require are_ends(merged_into, found)
+  claim agrees(merged_into, found) and are_ends(merged_into, found)
+  claim if fails { not has_end(merged_into, start) }
 
   var path = List<Size>(), at = start
   while found[at] is none and merged_into[at] is some(target) {
     // The second loop walks back along this path.
     invariant leads_to(merged_into, path, at)
+    invariant path.size <= merged_into.size and at == after_merges(merged_into, start, path.size)
 
     if path.size == merged_into.size { fail Circle { complaint: at } }
+    proof one_more_merge(merged_into, start, path.size)
     path.push(at)
     at = target
   }
 
   survivor = found[at] else at
+  proof record_end(merged_into, found, at, survivor)
   found[at] = survivor
   while path.pop() is some(complaint) {
     invariant agrees(merged_into, found) and leads_to(merged_into, path, at)
     invariant at < found.size and found[at] == survivor
+    invariant are_ends(merged_into, found)
 
+    proof record_end(merged_into, found, complaint, survivor)
     found[complaint] = survivor
     at = complaint
-  }
-}
-
-// The survivors that have been found so far agree with the merges.
-spec fn agrees(merged_into: [Size?], found: [Size?]) -> Bool {
-  found.size == merged_into.size and every complaint in 0..found.size {
-    found[complaint] is none or match merged_into[complaint] {
-      some(target) => target < found.size and found[target] == found[complaint]
-      none => found[complaint] == complaint
-    }
-  }
-}
-
-// Each complaint on the path was merged into the next, and the last one into `end`.
-spec fn leads_to(merged_into: [Size?], path: [Size], end: Size) -> Bool {
-  every step, complaint in path {
-    complaint < merged_into.size
-      and merged_into[complaint] == if step + 1 < path.size { path[step + 1] } else { end }
   }
 }

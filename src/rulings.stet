@@ -21,11 +21,21 @@ pub fn standing(rulings: [Ruling], cutoff: Moment) -> Ruling? {
     }
   }
 
+  // Nor does one that was dismissed at the same moment, in the same forum.
+  claim if result is some(stands) and stands.verdict == :upheld {
+    not rulings.has(Ruling { ..stands, verdict: :dismissed })
+  }
+
   rulings.filter(ruling => ruling.at <= cutoff).max_by(ruling => ruling.rank())
 }
 
 // An appeal can only reverse what a moderator has decided. So if one comes first, the moderator's
 // decision is missing.
 pub fn starts_with_appeal(rulings: [Ruling]) -> Bool {
+  claim result == any appeal in rulings {
+    appeal.forum == :appeal
+      and every other in rulings { other.forum == :appeal or other.at > appeal.at }
+  }
+
   rulings.min_by(ruling => ruling.rank())?.forum == :appeal
 }

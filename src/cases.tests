@@ -1,3 +1,4 @@
+import random
 import ./period { Quarter }
 import ./records { Decided, Merge, Outcome }
 import ./rulings { Verdict }
@@ -86,12 +87,12 @@ table When    | day: Int {
   past_cutoff | 101
 }
 
-type Slot = Size where it < 4
-data Draft { opened: When, decided: (Verdict, When)?, merged: (Slot, When)? }
+data Draft { opened: When, decided: List<(Verdict, When)>, merged: (Size, When)? }
 
 // Returns none if the records should be refused.
-fn replayed(drafts: [Draft], appeals: [(Slot, Outcome, When)]) -> List<Case>? {
-  var owners: List<Size> = [0, 1, 2, 3]
+fn replayed(drafts: [Draft], appeals: [(Size, Outcome, When)]) -> List<Case>? {
+  slots = List.filled_by(drafts.size, slot => slot)
+  var owners = copy slots
   for slot, draft in drafts {
     if draft.merged is some((target, when)) and when.day <= 100 {
       new_owner = owners[target]
@@ -101,14 +102,14 @@ fn replayed(drafts: [Draft], appeals: [(Slot, Outcome, When)]) -> List<Case>? {
   }
 
   var cases = List<Case>()
-  for owner in 0..4 {
-    members = [0, 1, 2, 3].filter(slot => owners[slot] == owner)
+  for owner in slots {
+    members = slots.filter(slot => owners[slot] == owner)
     first_day = members.map(slot => drafts[slot].opened.day).min() else continue
     if not (0 <= first_day < 92) { continue }
 
     var decision = Decision.undecided
     for today in -1..=100 {
-      verdicts = members.filter_map(slot => drafts[slot].decided).filter(it => it.1.day == today)
+      verdicts = members.flat_map(slot => drafts[slot].decided).filter(it => it.1.day == today)
       if verdicts.any(it => it.0 == :upheld) { decision = :upheld }
       if verdicts.any(it => it.0 == :dismissed) { decision = :dismissed }
 
@@ -124,19 +125,62 @@ fn replayed(drafts: [Draft], appeals: [(Slot, Outcome, When)]) -> List<Case>? {
   cases
 }
 
-test "it agrees with the model" (drafts: [Draft; 4], appeals: List<(Slot, Outcome, When)>) {
+fn expect_as_replayed(drafts: [Draft], appeals: [(Size, Outcome, When)]) {
   var complaints = List<Complaint>()
   for slot, draft in drafts {
     var complaint = opened("{slot}", draft.opened.day)
-    if draft.decided is some((verdict, when)) { complaint = decided(complaint, verdict, when.day) }
+    for (verdict, when) in draft.decided { complaint = decided(complaint, verdict, when.day) }
     if draft.merged is some((into, when)) { complaint = merged(complaint, "{into}", when.day) }
     complaints.push(complaint)
   }
 
   listed = appeals.map(((slot, outcome, when)) => appeal("{slot}", outcome, when.day))
   if replayed(drafts, appeals) is some(expected) {
-    expect joined(complaints, listed).sorted_by(found => found.region[..]) == expected
+    expect joined(complaints, listed).sorted_by(found => found.region[..])
+      == expected.sorted_by(found => found.region[..])
   } else {
     expect joined(complaints, listed) fails :merged_in_circle(_) | :reversed_before_decided(_)
   }
+}
+
+type Slot = Size where it < 4
+
+test "it agrees with the model" (
+  drawn: [(When, List<(Verdict, When)>, (Slot, When)?); 4],
+  appeals: List<(Slot, Outcome, When)>,
+) {
+  drafts = drawn.map(((opened_on, decisions, merge)) => Draft {
+    opened: opened_on,
+    decided: decisions,
+    merged: merge,
+  })
+
+  expect_as_replayed(drafts, appeals.map(each_appeal => each_appeal))
+}
+
+// Among this many complaints, random merges and appeals would nearly always be refused.
+test "it agrees with the model on forty complaints that fit together" (seed: Int) {
+  var rng = random.new(seed), order = List.filled_by(40, slot => slot)
+  rng.shuffle(edit order)
+
+  var drafts = List.filled(40, Draft { opened: :first_day, decided: [], merged: none })
+  var appeals = List<(Size, Outcome, When)>()
+  for rank, slot in order {
+    edit draft = drafts[slot]
+    draft.opened = When.all[rng.below(4)]
+    if rank > 0 and rng.below(3) > 0 {
+      draft.merged = (order[rng.below(rank)], When.all[rng.below(6)])
+    }
+
+    for _ in 0..rng.below(4) {
+      (decided_on, heard_on) = (When.all[rng.below(6)], When.all[rng.below(6)])
+      draft.decided.push((Verdict.all[rng.below(2)], decided_on))
+      if heard_on.day >= decided_on.day {
+        appeals.push((slot, Outcome.all[rng.below(3)], heard_on))
+      }
+    }
+  }
+
+  expect replayed(drafts, appeals) is not none
+  expect_as_replayed(drafts, appeals)
 }

@@ -23,6 +23,11 @@ test "every day is in exactly one of its year's quarters" (day: time.Date) {
   expect numbers.count(number => Quarter { year: day.year, number }.has(day.start_of_day())) == 1
 }
 
+test "all of a day is in the quarter of its month" (day: time.Date) {
+  quarter = Quarter { year: day.year, number: (day.month + 2) / 3 }
+  expect quarter.has(day.start_of_day()) and quarter.has(day.start_of_day() + 24h - 1us)
+}
+
 test "the cutoff can't come before the quarter is over" {
   expect Period.of(autumn, at("2026-12-31T23:59:59Z")) is none
   expect Period.of(autumn, at("2027-01-01T00:00:00Z")) is not none

@@ -28,20 +28,20 @@ pub fn survivors(merged_into: [Size?]) -> List<Size> {
 }
 
 // No chain has more merges than there are complaints, unless it goes in a circle.
-pub spec fn end_of(merged_into: [Size?], complaint: Int) -> Int {
+pub spec fn end_of(merged_into: [Int?], complaint: Int) -> Int {
   after_merges(merged_into, complaint, merged_into.size)
 }
 
-pub spec fn has_end(merged_into: [Size?], complaint: Int) -> Bool {
+pub spec fn has_end(merged_into: [Int?], complaint: Int) -> Bool {
   is_unmerged(merged_into, end_of(merged_into, complaint))
 }
 
-pub spec fn is_unmerged(merged_into: [Size?], complaint: Int) -> Bool {
+pub spec fn is_unmerged(merged_into: [Int?], complaint: Int) -> Bool {
   0 <= complaint < merged_into.size and merged_into[complaint] is none
 }
 
 // Where a complaint has got to after following up to `steps` merges.
-pub spec fn after_merges(merged_into: [Size?], complaint: Int, steps: Int) -> Int {
+pub spec fn after_merges(merged_into: [Int?], complaint: Int, steps: Int) -> Int {
   decreases steps
 
   if steps > 0 and 0 <= complaint < merged_into.size and merged_into[complaint] is some(target) {

@@ -21,10 +21,7 @@ pub fn standing(rulings: [Ruling], cutoff: Moment) -> Ruling? {
     }
   }
 
-  // Nor does one that was dismissed at the same moment, in the same forum.
-  claim if result is some(stands) and stands.verdict == :upheld {
-    not rulings.has(Ruling { ..stands, verdict: :dismissed })
-  }
+  claim if result is some(ruling) { is_standing(ruling, rulings, cutoff) }
 
   rulings.filter(ruling => ruling.at <= cutoff).max_by(ruling => ruling.rank())
 }
@@ -32,10 +29,28 @@ pub fn standing(rulings: [Ruling], cutoff: Moment) -> Ruling? {
 // An appeal can only reverse what a moderator has decided. So if one comes first, the moderator's
 // decision is missing.
 pub fn starts_with_appeal(rulings: [Ruling]) -> Bool {
-  claim result == any appeal in rulings {
+  claim result == is_reversed_first(rulings)
+
+  rulings.min_by(ruling => ruling.rank())?.forum == :appeal
+}
+
+// True if a ruling was made by the cutoff, and none that was made by then overrides it.
+pub spec fn is_standing(ruling: Ruling, rulings: [Ruling], cutoff: Moment) -> Bool {
+  ruling.at <= cutoff and every other in rulings {
+    if other.at != ruling.at {
+      other.at < ruling.at or other.at > cutoff
+    } else if other.forum != ruling.forum {
+      ruling.forum == :appeal
+    } else {
+      other.verdict == ruling.verdict or ruling.verdict == :dismissed
+    }
+  }
+}
+
+// True if an appeal came before every moderator's decision.
+pub spec fn is_reversed_first(rulings: [Ruling]) -> Bool {
+  any appeal in rulings {
     appeal.forum == :appeal
       and every other in rulings { other.forum == :appeal or other.at > appeal.at }
   }
-
-  rulings.min_by(ruling => ruling.rank())?.forum == :appeal
 }

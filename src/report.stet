@@ -1,22 +1,40 @@
 // Writes the public table and the private explanation, as CSV.
-import csv
+part report_rules
+
 import time
 import ./cases { Case }
 import ./grid { Cell }
 import ./hiding { Figure, Threshold, Why }
 import ./period { Period }
 import ./records { Label }
+import ./sheet
 import ./tally { Heading, Tally }
 
 pub type Report { pub readonly public_table: Text, pub readonly explanation: Text }
 
 pub fn Report.of(counted: [Case], covered: Period, threshold: Threshold) -> Report {
+  spec counts = Tally.of(counted)
+  spec chosen = hiding.hide(counts.grid, threshold)
+
+  // The table's text has just the labels and the figures, each in its place.
+  claim any rows: List<List<Text>> {
+    sheet.reads_as(result.public_table, rows)
+      and is_table(rows, covered, counts.headings, counts.regions, chosen)
+      and shows_only_safe_counts(rows, counted, counts, threshold)
+  }
+
+  // The explanation has a line for each hidden cell, and for no other.
+  claim any rows: List<List<Text>> {
+    sheet.reads_as(result.explanation, rows)
+      and is_explanation(rows, covered, counts, chosen, threshold)
+  }
+
   tally = Tally.of(counted)
   figures = hiding.hide(tally.grid, threshold)
-  Report {
-    public_table: public_table(covered, tally.headings, tally.regions, figures),
-    explanation: explanation(covered, tally, figures, threshold),
-  }
+  table_rows = public_table(covered, tally.headings, tally.regions, figures)
+  explanation_rows = explanation(covered, tally, figures, threshold)
+  prove shows_only_safe_counts(table_rows, counted, tally, threshold)
+  Report { public_table: sheet.text_of(table_rows), explanation: sheet.text_of(explanation_rows) }
 }
 
 // This isn't given the tally, so that it has no hidden count to leak.
@@ -25,20 +43,19 @@ fn public_table(
   headings: [Heading],
   regions: [Label],
   figures: [List<Figure>],
-) -> Text {
-  var sheet = new_sheet()
-  write_titles(edit sheet)
-  for region in regions { sheet.write_cell(region) }
-  sheet.write_cell("total")
-  sheet.end_row()
+) -> List<List<Text>> {
+  claim is_table(result, covered, headings, regions, figures)
+  claim every row in result { row.size > 0 }
 
+  var rows: List<List<Text>> = [titles() + regions.map(region => "{region}") + ["total"]]
   for row, line in figures {
-    write_heading(edit sheet, covered, headings, row)
-    for figure in line { sheet.write_cell(public_text(figure)) }
-    sheet.end_row()
+    invariant is_table(rows, covered, headings, regions, figures[..row])
+    invariant every each in rows { each.size > 0 }
+
+    rows.push(heading(covered, headings, row) + line.map(figure => public_text(figure)))
   }
 
-  finished(sheet)
+  rows
 }
 
 fn public_text(figure: Figure) -> Text {
@@ -56,24 +73,41 @@ fn explanation(
   tally: Tally,
   figures: [List<Figure>],
   threshold: Threshold,
-) -> Text {
-  var sheet = new_sheet()
-  write_titles(edit sheet)
-  for title in ["region", "count", "why hidden"] { sheet.write_cell(title) }
-  sheet.end_row()
+) -> List<List<Text>> {
+  claim is_explanation(result, covered, tally, figures, threshold)
+  claim every row in result { row.size > 0 }
 
+  var rows: List<List<Text>> = [titles() + ["region", "count", "why hidden"]]
   for row, line in figures {
+    invariant rows.size == 1 + count_hidden(figures[..row]) and rows[0] == explanation_titles()
+    invariant every each in rows { each.size > 0 }
+    invariant every above in 0..row {
+      explains_row(rows, above, figures[above], covered, tally, threshold)
+    }
+
     for column, figure in line {
+      invariant rows.size
+          == 1 + count_hidden(figures[..row]) + line[..column].count(each => each is :hidden(_))
+        and rows[0] == explanation_titles()
+      invariant every each in rows { each.size > 0 }
+      invariant every above in 0..row {
+        explains_row(rows, above, figures[above], covered, tally, threshold)
+      }
+
+      invariant explains_row(rows, row, line[..column], covered, tally, threshold)
+
       :hidden(why) = figure else continue
-      write_heading(edit sheet, covered, tally.headings, row)
-      sheet.write_cell(region_name(tally, column))
-      sheet.write_cell("{tally.grid.count(Cell { row, column })}")
-      sheet.write_cell(explained(why, tally, threshold))
-      sheet.end_row()
+      entry = heading(covered, tally.headings, row) + [
+        "{region_name(tally, column)}",
+        "{tally.grid.count(Cell { row, column })}",
+        explained(why, tally, threshold),
+      ]
+      prove explains(entry, row, column, why, covered, tally, threshold)
+      rows.push(entry)
     }
   }
 
-  finished(sheet)
+  rows
 }
 
 fn explained(why: Why, tally: Tally, threshold: Threshold) -> Text {
@@ -86,16 +120,11 @@ fn explained(why: Why, tally: Tally, threshold: Threshold) -> Text {
   }
 }
 
-fn write_titles(edit sheet: csv.Writer) {
-  for title in ["quarter", "cutoff", "reason", "decision"] { sheet.write_cell(title) }
-}
+fn titles() -> List<Text> { ["quarter", "cutoff", "reason", "decision"] }
 
-fn write_heading(edit sheet: csv.Writer, covered: Period, headings: [Heading], row: Size) {
+fn heading(covered: Period, headings: [Heading], row: Size) -> List<Text> {
   (reason, decision) = row_names(headings, row)
-  sheet.write_cell("{covered.quarter}")
-  sheet.write_cell("{time.Timestamp.of(covered.cutoff)}")
-  sheet.write_cell(reason)
-  sheet.write_cell(decision)
+  ["{covered.quarter}", "{time.Timestamp.of(covered.cutoff)}", "{reason}", "{decision}"]
 }
 
 fn row_names(headings: [Heading], row: Size) -> (Str, Str) {
@@ -106,9 +135,3 @@ fn row_names(headings: [Heading], row: Size) -> (Str, Str) {
 fn region_name(tally: Tally, column: Size) -> Str {
   if column == tally.regions.size { "total" } else { tally.regions[column] }
 }
-
-// Labels come from a server, so this keeps a spreadsheet from running one as a formula.
-fn new_sheet() -> csv.Writer { csv.Writer.for_people(',', line_ending: :lf) }
-
-// Excel needs the byte-order mark to show a region such as Québec.
-fn finished(take sheet: csv.Writer) -> Text { "\u{feff}{sheet.take_text()}" }

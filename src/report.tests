@@ -1,3 +1,4 @@
+import csv
 import ./cases { Decision }
 import ./period { Quarter }
 

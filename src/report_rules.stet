@@ -1,0 +1,134 @@
+// What the claims of Report.of mean. None of this runs, and it shares no code with the report.
+part of report
+
+// The titles, and then each row's heading followed by its figures.
+pub spec fn is_table(
+  rows: [List<Text>],
+  covered: Period,
+  headings: [Heading],
+  regions: [Label],
+  figures: [List<Figure>],
+) -> Bool {
+  rows.size == 1 + figures.size
+    and rows[0].size == regions.size + 5
+    and rows[0][..4] == ["quarter", "cutoff", "reason", "decision"]
+    and every column in 0..=regions.size { rows[0][4 + column] == region_at(regions, column) }
+    and every row, line in figures {
+      rows[1 + row].size == 4 + line.size
+        and has_heading(rows[1 + row], covered, headings, row)
+        and every column, figure in line {
+          match figure {
+            :shown(count) => rows[1 + row][4 + column] == signed_decimal(count)
+            :hidden(_) => rows[1 + row][4 + column] == "hidden"
+          }
+        }
+    }
+}
+
+// Whatever was chosen, each figure is either the word "hidden", or the number of cases that have
+// its labels, and then that number isn't small.
+pub spec fn shows_only_safe_counts(
+  rows: [List<Text>],
+  counted: [Case],
+  tally: Tally,
+  threshold: Int,
+) -> Bool {
+  tally.is_of(counted)
+    and rows.size == tally.headings.size + 2
+    and every row in 0..=tally.headings.size {
+      rows[1 + row].size == tally.regions.size + 5 and every column in 0..=tally.regions.size {
+        is_safe(
+          rows[1 + row][4 + column],
+          counted.count(case => tally.is_counted_at(case, row, column)),
+          threshold,
+        )
+      }
+    }
+}
+
+pub spec fn is_safe(text: Str, count: Int, threshold: Int) -> Bool {
+  text == "hidden" or (text == signed_decimal(count) and not (0 < count < threshold))
+}
+
+pub spec fn is_explanation(
+  rows: [List<Text>],
+  covered: Period,
+  tally: Tally,
+  figures: [List<Figure>],
+  threshold: Int,
+) -> Bool {
+  rows.size == 1 + count_hidden(figures)
+    and rows[0] == explanation_titles()
+    and every row, line in figures { explains_row(rows, row, line, covered, tally, threshold) }
+}
+
+pub spec fn explanation_titles() -> [Text] {
+  ["quarter", "cutoff", "reason", "decision", "region", "count", "why hidden"]
+}
+
+pub spec fn count_hidden(figures: [List<Figure>]) -> Int {
+  figures.sum(line => line.count(figure => figure is :hidden(_)))
+}
+
+pub spec fn explains_row(
+  rows: [List<Text>],
+  row: Int,
+  line: [Figure],
+  covered: Period,
+  tally: Tally,
+  threshold: Int,
+) -> Bool {
+  every column, figure in line {
+    if figure is :hidden(why) {
+      any entry in rows { explains(entry, row, column, why, covered, tally, threshold) }
+    }
+  }
+}
+
+// The entry names the cell, and has its true count and the reason that it's hidden.
+pub spec fn explains(
+  entry: [Text],
+  row: Int,
+  column: Int,
+  why: Why,
+  covered: Period,
+  tally: Tally,
+  threshold: Int,
+) -> Bool {
+  opaque
+  entry.size == 7
+    and has_heading(entry, covered, tally.headings, row)
+    and entry[4] == region_at(tally.regions, column)
+    and 0 <= row < tally.grid.height
+    and 0 <= column < tally.grid.width
+    and entry[5] == signed_decimal(tally.grid.counts[row][column])
+    and entry[6] == match why {
+      :small => "fewer than " + signed_decimal(threshold) + " cases"
+      :protects(small) => "protects the small count at "
+        + reason_at(tally.headings, small.row)
+        + " / "
+        + decision_at(tally.headings, small.row)
+        + " / "
+        + region_at(tally.regions, small.column)
+    }
+}
+
+pub spec fn has_heading(cells: [Text], covered: Period, headings: [Heading], row: Int) -> Bool {
+  cells.size >= 4
+    and cells[0] == "{covered.quarter}"
+    and cells[1] == "{time.Timestamp.of(covered.cutoff)}"
+    and cells[2] == reason_at(headings, row)
+    and cells[3] == decision_at(headings, row)
+}
+
+pub spec fn reason_at(headings: [Heading], row: Int) -> [u8] {
+  if headings.get(row) is some(found) { found.reason } else { "total" }
+}
+
+pub spec fn decision_at(headings: [Heading], row: Int) -> [u8] {
+  if headings.get(row) is some(found) { found.decision.name } else { "all" }
+}
+
+pub spec fn region_at(regions: [Label], column: Int) -> [u8] {
+  if regions.get(column) is some(region) { region } else { "total" }
+}

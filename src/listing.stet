@@ -33,6 +33,7 @@ pub type Listing<T: Record> {
   pub readonly total: Size,
   pub readonly records: Map<Text, T>,
 }
+  claim every id, record in @records { record.key() == id }
 
 // Returns a listing with no records yet, which every page will have to agree with.
 pub fn Listing.expecting<T: Record>(first: Page<T>, cutoff: Moment) -> Listing<T> {
@@ -53,6 +54,16 @@ pub fn Listing.add(edit self, take page: Page<T>) -> Text? {
   // Every record is a new one, so a repeat can't make up for one that's missing.
   claim if succeeds { @records.size == old @records.size + (old page).items.size }
   claim if succeeds and result is none { @records.size == @total }
+
+  // The page's records are kept as they came, and its cursor is the one to follow.
+  claim if succeeds {
+    identical(
+      @records.entry_list().map(entry => entry.value),
+      (old @records).entry_list().map(entry => entry.value) + (old page).items,
+    )
+  }
+
+  claim if succeeds { result == (old page).next }
 
   // A server can't keep a reader going forever.
   claim if succeeds and result is not none { old @records.size < @records.size <= @total }

@@ -17,6 +17,33 @@ claim before outputs.save(_, _, _) {
   Servers.list_complaints returned _ and Servers.list_appeals returned _ and cases.join returned _
 }
 
+// The cases are joined from those listings, for the quarter and the cutoff that were asked for.
+claim before cases.join(complaints, appeals, covered) {
+  (any Servers.list_complaints(_, cutoff) returned listed {
+    cutoff == covered.cutoff and listed == complaints
+  })
+    and (any Servers.list_appeals(_, cutoff) returned listed {
+      cutoff == covered.cutoff and listed == appeals
+    })
+    and any cli.read<Options>(_, _, _, _, _) returned options {
+      covered.quarter == options.quarter and covered.cutoff == options.cutoff.moment()
+    }
+}
+
+// The report is made of those cases, with the threshold that was asked for.
+claim before Report.of(counted, covered, threshold) {
+  (any cases.join(_, _, period) returned joined { period == covered and joined == counted })
+    and any cli.read<Options>(_, _, _, _, _) returned options { threshold == options.threshold }
+}
+
+// That report is what's saved, and its two files aren't swapped.
+claim before outputs.save(report, table_file, explanation_file) {
+  (any Report.of(_, _, _) returned made { made == report })
+    and any cli.read<Options>(_, _, _, _, _) returned options {
+      table_file == options.public.path() and explanation_file == options.private.path()
+    }
+}
+
 claim never uses files except [outputs.save]
 
 // Makes a quarter's public table of complaints.

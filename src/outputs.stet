@@ -17,8 +17,15 @@ pub Refusal is Shown {
 
 pub fn save(report: Report, table_file: Path, explanation_file: Path) {
   // The only file that others may read holds the public table, and comes after its explanation.
-  claim before io.save_new(_, contents, _) {
-    contents == report.public_table.bytes and save_explanation(_, report.explanation) returned _
+  claim before io.save_new(file, contents, _) {
+    file == table_file
+      and contents == report.public_table.bytes
+      and save_explanation(explanation_file, report.explanation) returned _
+  }
+
+  // The explanation only goes to its own file, which was seen not to be the table's.
+  claim before io.save_new_private(file, _, _) {
+    file == explanation_file and io.is_within(table_file, explanation_file) returned false
   }
 
   claim never uses files except [
@@ -50,8 +57,8 @@ pub fn save(report: Report, table_file: Path, explanation_file: Path) {
 
 fn save_explanation(file: Path, explanation: Str) {
   claim if succeeds {
-    io.save_new_private(_, explanation.bytes, _) returned _
-      or confirm_saved(_, explanation) returned _
+    io.save_new_private(file, explanation.bytes, _) returned _
+      or confirm_saved(file, explanation) returned _
   }
 
   io.save_new_private(file, explanation) catch io.Error { reason: :exists, .. } {
@@ -61,7 +68,7 @@ fn save_explanation(file: Path, explanation: Str) {
 
 fn confirm_saved(file: Path, contents: Str) {
   claim if succeeds {
-    any io.read(_, _) returned found { found == contents.bytes }
+    any io.read(path, _) returned found { path == file and found == contents.bytes }
   }
 
   if io.read(file) != contents.bytes { fail Refusal.taken("{file}") }

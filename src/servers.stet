@@ -19,10 +19,24 @@ fn patient(api: web.Client) -> web.Client {
 }
 
 pub fn Servers.list_complaints(self, cutoff: Moment) -> List<Complaint> {
+  claim if succeeds {
+    any list_all<Complaint>(api, name, reached) returned listed {
+      identical(api, @moderation) and name == "cases" and reached == cutoff and listed == result
+    }
+  }
+
+  claim if succeeds { result.all_distinct(complaint => complaint.id) }
+
   list_all<Complaint>(@moderation, "cases", cutoff)
 }
 
 pub fn Servers.list_appeals(self, cutoff: Moment) -> List<Appeal> {
+  claim if succeeds {
+    any list_all<Appeal>(api, name, reached) returned listed {
+      identical(api, @appeals) and name == "appeals" and reached == cutoff and listed == result
+    }
+  }
+
   list_all<Appeal>(@appeals, "appeals", cutoff)
 }
 
@@ -37,9 +51,28 @@ fn list_all<T: Record + Json + Owned + Copy>(
     any fetch_page<T>(_, _) returned first { first.as_of >= cutoff and result.size == first.total }
   }
 
+  // A page that fails is never passed over, and all the pages are of one snapshot.
+  claim if succeeds { fetch_page<T> never failed }
+  claim if succeeds {
+    every fetch_page<T>(_, _) returned each {
+      each.total == result.size
+        and every fetch_page<T>(_, _) returned other { other.as_of == each.as_of }
+    }
+  }
+
+  claim if succeeds { result.all_distinct(record => record.key()) }
+
   var page = fetch_page<T>(api, "/{name}")
   var listed = Listing.expecting(page, cutoff)
-  while listed.add(page) is some(cursor) { page = fetch_page<T>(api, "/{name}?cursor={cursor}") }
+  while listed.add(page) is some(cursor) {
+    invariant every fetch_page<T>(_, _) returned each {
+      (each.as_of == listed.as_of and each.total == listed.total)
+        or (each.as_of == page.as_of and each.total == page.total)
+    }
+
+    page = fetch_page<T>(api, "/{name}?cursor={cursor}")
+  }
+
   listed.records.values()
 }
 

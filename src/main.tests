@@ -60,11 +60,17 @@ shared type FakeServers {
   odd: Text = "",
   as_of: Text = "2027-01-09T00:00:00Z",
   flaw: (Flaw, Size)? = none,
+  failures_left: Size = 0,
 }
 
 FakeServers is Peers {
   fn respond(edit self, request: PeerRequest) -> FakeResponse {
     expect request.header("authorization") == "Bearer {request.peer}-placeholder"
+    if request.peer == @odd and @failures_left > 0 {
+      @failures_left -= 1
+      return FakeResponse { status: 503 }
+    }
+
     (records, page_size) = match (request.peer[..], request.route[..]) {
       ("moderation", ["GET", "cases"]) => (some_complaints(), 7)
       ("appeals", ["GET", "appeals"]) => (some_appeals(), 1)
@@ -106,6 +112,11 @@ fn FakeServers.spoil(edit self, server: Str, flaw: Flaw, page: Size) {
 fn FakeServers.take_snapshot(edit self, server: Str, as_of: Str) {
   @odd = server
   @as_of = as_of
+}
+
+fn FakeServers.fail_next(edit self, server: Str, calls: Size) {
+  @odd = server
+  @failures_left = calls
 }
 
 with Peers = FakeServers {}
@@ -165,6 +176,36 @@ test "a higher threshold hides more" {
   with_servers(() => {
     expect run_command("{command} --threshold 7").exit_code == 0
     expect read_file("table.csv") is some(saved) and saved.contains("total,all,hidden,hidden,16")
+    expect read_file("why.csv") is some(why)
+      and why.contains("total,all,North,6,fewer than 7 cases")
+  })
+}
+
+test "a later cutoff counts a reversal at that very moment, and is written in UTC" {
+  with_servers(() => {
+    expect run_command(command.replace("07T00:00:00Z", "08T01:00:00+01:00")).exit_code == 0
+    expect read_file("why.csv") is some(why)
+      and why.contains("2026-Q4,2027-01-08T00:00:00Z,spam,dismissed,North,2,fewer than 5 cases")
+  })
+}
+
+test "another quarter has none of these cases" {
+  with_servers(() => {
+    expect run_command(command.replace("Q4", "Q3")).exit_code == 0
+    expect read_file("table.csv") is some(saved)
+      and saved.lines()[1..] == ["2026-Q3,2027-01-07T00:00:00Z,total,all,0"]
+  })
+}
+
+test "a page is tried four times, and no more" {
+  server = each("moderation", "appeals")
+  with_servers(() => {
+    Peers.fail_next(server, 4)
+    expect_refused(command, 1, "the {server} server's listing")
+
+    Peers.fail_next(server, 3)
+    expect run_command(command).exit_code == 0
+    expect_published()
   })
 }
 

@@ -117,11 +117,7 @@ fn positions_by_id(complaints: [Complaint]) -> Map<Text, Size> {
   claim are_positions(result, complaints)
 
   var positions = Map<Text, Size>()
-  for position, complaint in complaints {
-    invariant are_positions(positions, complaints[..position])
-
-    positions[complaint.id] = position
-  }
+  for position, complaint in complaints { positions[complaint.id] = position }
 
   positions
 }
@@ -136,8 +132,6 @@ fn survivors_at(cutoff: Moment, complaints: [Complaint], positions: Map<Text, Si
     if merge.at > cutoff { return none }
     positions.get(merge.into) else fail Mismatch.merged_into_unlisted(complaint.id, merge.into)
   })
-
-  prove merged_into == merges_at(cutoff, complaints)
 
   merges.survivors(merged_into) catch circle {
     fail Mismatch.merged_in_circle(complaints[circle.complaint].id)

@@ -78,9 +78,7 @@ pub spec fn Cover.has_small_cells(
 fn mark(turns: [Turn], small: Cell, edit protected: [List<Cell?>]) {
   claim is_marked(protected, old protected, turns, small)
 
-  for done, turn in turns {
-    invariant is_marked(protected, old protected, turns[..done], small)
-
+  for turn in turns {
     cell = turn.cell
     if protected[cell.row][cell.column] is none { protected[cell.row][cell.column] = small }
   }

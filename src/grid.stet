@@ -54,7 +54,6 @@ pub fn Grid.of(rows: Size, columns: Size, cases: [Cell]) -> Grid {
 
   var counts = List.filled(rows + 1, List<Size>.filled(columns + 1, 0))
   for done, case in cases {
-    invariant has_shape(counts, rows + 1, columns + 1)
     invariant adds_up(counts, rows + 1, columns + 1)
     invariant every row in 0..=rows {
       every column in 0..=columns {

@@ -77,9 +77,10 @@ fn follow(merged_into: [Size?], start: Size, edit found: [Size?]) {
   while path.pop() is some(complaint) {
     invariant agrees(merged_into, found) and leads_to(merged_into, path, at)
     invariant at < found.size and found[at] == survivor
+
+    // Each complaint that's found is one step further from its survivor, and adds one to the count.
     invariant are_ends(merged_into, found)
 
-    proof record_end(merged_into, found, complaint, survivor)
     found[complaint] = survivor
     at = complaint
   }

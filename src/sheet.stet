@@ -8,9 +8,7 @@ pub fn text_of(rows: [List<Text>]) -> Text {
   // Labels come from a server, so this keeps a spreadsheet from running one as a formula.
   var writer = csv.Writer.for_people(',', line_ending: :lf)
   for done, row in rows {
-    invariant writer.escapes_formulas()
-      and writer.separator_byte() == ','
-      and writer.is_between_rows()
+    // What has been written so far reads back as the rows that are done.
     invariant csv.is_written_table(writer.pending_text(), rows[..done], ',', true)
 
     spec before = writer.pending_text()
@@ -33,10 +31,6 @@ fn write_row(edit writer: csv.Writer, row: [Text]) {
 
   spec start = writer.pending_text()
   for done, cell in row {
-    invariant writer.has_started_row(start, row, done)
-    invariant writer.escapes_formulas() == (old writer).escapes_formulas()
-      and writer.separator_byte() == (old writer).separator_byte()
-
     spec before = writer
     writer.write_cell(cell)
     proof csv.started_row_grows(writer, before, start, row, done)

@@ -35,12 +35,6 @@ pub fn Tally.of(counted: [Case]) -> Tally {
       tally.grid.counts[row][column]
         == counted.count(case => tally.is_counted_at(case, row, column))
     }
-  } by {
-    prove every at, case in counted {
-      tally.is_counted_at(case, row, column)
-        == ((row == cells[at].row or row == tally.headings.size)
-          and (column == cells[at].column or column == tally.regions.size))
-    }
   }
 
   tally

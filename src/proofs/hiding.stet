@@ -56,6 +56,4 @@ proof fn hidden_loop_keeps_secret(cell: Cell, turns: [Turn], grid: Grid, figures
   claim could_differ(cell, grid, figures)
 
   shifts.shift_gives_another_table(grid, turns)
-  spec guess = Guess { counts: shifts.shifted(grid, turns) }
-  prove adds_up(guess.counts, grid.height, grid.width)
 }

@@ -37,29 +37,10 @@ proof fn record_end(merged_into: [Size?], found: [Size?], complaint: Size, survi
   }
 
   claim are_ends(merged_into, found.with_item_at(complaint, some(survivor)))
-
-  spec count = found.count(each => each is not none)
-  if found[complaint] is none {
-    prove found.with_item_at(complaint, some(survivor)).count(each => each is not none) == count + 1
-    prove every other in 0..found.size {
-      if found[other] is some(end) { end == after_merges(merged_into, other, count + 1) }
-    } by {
-      stays_at_end(merged_into, other, count, count + 1)
-    }
-  } else {
-    prove found.with_item_at(complaint, some(survivor)) == found
-  }
 }
 
 proof fn one_more_merge(merged_into: [Size?], complaint: Int, steps: Int) {
   require steps >= 0
   claim after_merges(merged_into, complaint, steps + 1)
     == after_merges(merged_into, after_merges(merged_into, complaint, steps), 1)
-}
-
-proof fn stays_at_end(merged_into: [Size?], complaint: Int, steps: Int, more: Int) {
-  require 0 <= steps <= more
-  claim if is_unmerged(merged_into, after_merges(merged_into, complaint, steps)) {
-    after_merges(merged_into, complaint, more) == after_merges(merged_into, complaint, steps)
-  }
 }

@@ -29,7 +29,7 @@ pub fn hide(grid: Grid, threshold: Threshold) -> List<List<Figure>> {
   claim every line in result { line.count(figure => figure is :hidden(_)) != 1 }
   claim every column in 0..grid.width { result.count(line => line[column] is :hidden(_)) != 1 }
 
-  // A hidden count can't be worked out, since another one would fit all that's published.
+  // No hidden count follows from the sums, since another one would fit all that's published.
   claim every row in 0..grid.height {
     every column in 0..grid.width {
       if result[row][column] is :hidden(_) { could_differ(Cell { row, column }, grid, result) }

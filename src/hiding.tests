@@ -29,6 +29,11 @@ test "a cell between two hidden blocks isn't left to be worked out from their ro
   expect drawn([[2, 2, 4, 9], [2, 2, 9, 9], [9, 9, 2, 2], [9, 9, 2, 2]]).join(" ").count("p") == 1
 }
 
+test "a later loop uses the neighbors that an earlier one hid" {
+  expect drawn([[1, 1, 9], [9, 20, 9], [20, 9, 10]])
+    == ["s s p 11", "p p p 38", "20 9 10 39", "30 30 28 88"]
+}
+
 // ## A reader who tries to work out the hidden counts
 
 fn with_totals(counts: [List<Int>]) -> List<List<Int>> {

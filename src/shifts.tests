@@ -30,6 +30,14 @@ test "a tour that's open, unbalanced, out of order or outside the grid isn't a l
   expect not passes(counts, [(0, 0, 1), (0, 3, -1), (1, 3, 1), (1, 0, -1)])
 }
 
+test "two loops that share a row or a column aren't one loop" {
+  counts = List.filled(4, List.filled(4, 5))
+  beside: List<(Size, Size, Change)> = [(1, 2, 1), (1, 3, -1), (2, 3, 1), (2, 2, -1)]
+  below: List<(Size, Size, Change)> = [(2, 0, 1), (3, 0, -1), (3, 2, 1), (2, 2, -1)]
+  second = each(beside, below)
+  expect passes(counts, second) and not passes(counts, rectangle + second)
+}
+
 test "raising a cell and lowering it again isn't a loop" {
   expect not passes([[5]], [(0, 0, 1), (0, 0, -1)])
 }

@@ -19,6 +19,15 @@ test "each cell counts the cases with its labels" (drawn: List<(Name, Name, Deci
   })
 
   tally = Tally.of(counted)
+
+  // Any other order, or a label without a case, could hint at a hidden count.
+  names: List<Text> = ["a", "b", "c"]
+  expect tally.regions == names.filter(name => counted.any(case => case.region == name))
+  expect tally.headings.map(heading => heading.reason)
+    == names
+      .filter(name => counted.any(case => case.reason == name))
+      .flat_map(name => [name, name, name])
+
   for row, heading in tally.headings {
     for column, region in tally.regions {
       wanted = Case { region, reason: heading.reason, decision: heading.decision }

@@ -25,8 +25,10 @@ SPEC.md is a short brief, so each of these is a guess that the owner should conf
 - Nothing is published if, by the cutoff, a merge or an appeal names an unlisted complaint or merges form a circle, in any quarter. Nor is it if one of this quarter's cases was reversed before a moderator had decided it.
 - A record with an unknown field, or a blank region or reason, is refused.
 - Only the regions and reasons that have a case in the quarter appear. They're matched and sorted by their exact bytes.
+- A region that's named `total` gets a column like any other. Only the last column is the real total, and the explanation has the same name for both.
 - The threshold is at least 3.
 - For each small cell in turn, the neighbors are chosen to hide the fewest totals, then the fewest cells, then the fewest cases. The table as a whole may hide more than the least that's possible.
 - A page is tried up to four times, for 60 seconds each, and may be up to 1 GiB.
 - Both files begin with a byte-order mark. A label that a spreadsheet would run as a formula gets a `'` before it.
+- `--public` and `--private` can't lead to one file, by any spelling or link.
 - If saving the table fails, its explanation may be left without it.

@@ -63,19 +63,26 @@ An appeal is listed once it's decided, as `affirmed`, `reversed_to_upheld` or `r
 
 ## What's proved and what's tested
 
-Proved:
-- Merged complaints lead to the same surviving complaint, and one that wasn't merged is its own survivor.
-- Of a case's rulings, the one that stands is the latest at or before the cutoff.
-- Given each case's cell, it's counted once there and once in each of its totals.
-- Every figure that's chosen to be shown is the true count, and none is a small count. Both kinds of hidden figure are written as the same word.
-- A listing is only accepted if its snapshot reaches the cutoff and it has as many different records as its total says. No file is saved until both listings have been accepted.
-- The table's text is only saved after the explanation has been, and nothing else is saved as a file that others can read.
+The proofs say that what's saved is right. That a run gets as far as saving is only tested.
 
-Checked on every run, by a check that's proved, before anything is saved:
+Proved:
+- **The listings.** One is only accepted if all its pages are of one snapshot, which reaches the cutoff, and it has as many different records as its total says. No file is saved until both have been accepted.
+- **The cases.** Complaints that were merged by the cutoff are one case, in the quarter of the first of them, with the survivor's region and reason. Its decision is the latest ruling on any of them at or before the cutoff. The join refuses records only for the mismatches in NOTES.md, and always for those.
+- **The table.** Read back as CSV, it has only its labels and its figures. Each figure is either the word `hidden`, or the number of cases that have its labels, and then that number isn't small. Every case has a row and a column.
+- **The explanation.** It has one line for each hidden cell, with its labels, its true count and the reason, and no other lines but its titles.
+- **The options.** The quarter, the cutoff and the threshold that were read from the command line are the ones used, and each text goes to the file that was named for it.
+- **The files.** The table's text is only saved after the explanation has been, and nothing else is saved as a file that others can read.
+
+Checked on every run, by checks that are proved to be enough. If one failed, the command would stop with exit code 101 and save nothing:
 - No row or column has exactly one hidden cell.
+- Every small cell is on a true loop of hidden cells, around which a case could be shifted without changing any published number. It's proved to follow, for a table of any size, that each hidden cell has another count that fits. That's only about the first reader in [Which reader is kept out](#which-reader-is-kept-out).
+- From the same check, it's proved that a zero is never hidden, and that a count which isn't small is only hidden if it's on the one loop of the small cell that its explanation names.
 
 Only tested:
-- Looking up merges and appeals by id, leaving out those after the cutoff, and choosing each case's rulings, quarter and cell. These are compared with plain models.
-- That no hidden count can be worked out by combining rows and columns. On small tables, a brute-force reader tries to.
-- Reading the JSON, laying out the CSV, and that every hidden cell is explained.
+- That the search always finds a loop, so that those checks pass. On tables of 30 by 30, and one of 120 by 250 from the built program, a second reader also tries to solve for the hidden counts.
+- That the loop is the cheapest, against brute force on tables of 2 by 3.
+- Where a quarter begins and ends, reading the command line, and how the quarter and the cutoff are spelled in the files.
+- Asking for each page, reading its JSON, and that a whole listing is accepted with the records that were sent. Each server is tried with a listing that's old, and with each page damaged or changed.
+- That only the labels with a case appear, that the reasons are in order, and that a label can't run as a formula.
+- That a file is never replaced, and that two names for one file are refused.
 - What's left after network faults, kills, power cuts and two runs at once, in simulation.

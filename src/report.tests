@@ -69,3 +69,39 @@ test "a label can't add a cell or run as a formula" {
   expect lines[0][4] == "Bath, \"UK\"\n"
   expect lines[1][2..] == ["'=1+1", "upheld", "9", "9"]
 }
+
+// ## A reader who wants the count for one region and reason, whatever was decided
+
+// Takes the other reasons' figures away from a column's total. Returns none if any is hidden.
+fn by_subtraction(report: Report, reason: Str, column: Int) -> Int? {
+  var left = 0
+  for line in csv.rows(report.public_table, ',')[1..] {
+    if line[2] == reason { continue }
+    figure = try line[4 + column].to_int()
+    left += if line[2] == "total" { figure } else { -figure }
+  }
+
+  left
+}
+
+test "a region's three cases of spam can't be found by subtraction, though their decisions differ" {
+  report = report_of([
+    ("spam", :upheld, "North", 1),
+    ("spam", :dismissed, "North", 2),
+    ("spam", :upheld, "South", 20),
+    ("spam", :dismissed, "South", 30),
+    ("abuse", :upheld, "North", 20),
+    ("abuse", :upheld, "South", 40),
+  ])
+  expect by_subtraction(report, "spam", 0) is none
+}
+
+test "nor can a rare reason's three cases in all" {
+  report = report_of([
+    ("fraud", :upheld, "North", 1),
+    ("fraud", :dismissed, "South", 2),
+    ("abuse", :upheld, "North", 20),
+    ("abuse", :upheld, "South", 40),
+  ])
+  expect by_subtraction(report, "fraud", 2) is none
+}

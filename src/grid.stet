@@ -2,11 +2,13 @@
 
 pub data Cell { row: Size, column: Size }
 
-// The height and the width include the totals.
+// The height and the width include the totals. `groups` has a number for each of the other rows.
+// Rows with the same number are parts of one thing, whose count a reader may want too.
 pub type Grid {
   pub readonly height: Size,
   pub readonly width: Size,
   pub readonly counts: List<List<Size>>,
+  pub readonly groups: List<Size>,
 }
   claim @height > 0 and @width > 0 and has_shape(@counts, @height, @width)
   claim adds_up(@counts, @height, @width)
@@ -38,20 +40,32 @@ pub spec fn column_sum(counts: [List<Int>], column: Int, end: Int) -> Int {
   counts[..end].sum(line => line[column])
 }
 
-// Counts the cases, given the cell of each. `rows` and `columns` don't include the totals.
-pub fn Grid.of(rows: Size, columns: Size, cases: [Cell]) -> Grid {
-  require every case in cases { case.row < rows and case.column < columns }
-  claim result.height == rows + 1 and result.width == columns + 1
+// The sum of a group's cells in one column, of this grid's counts or of a reader's guess at them.
+pub spec fn Grid.group_sum(self, counts: [List<Int>], cell: Cell) -> Int {
+  require has_shape(counts, @height, @width), @has(cell)
+
+  range_list(0, @height).sum(row => {
+    if @are_grouped(row, cell.row) { counts[row][cell.column] } else { 0 }
+  })
+}
+
+// Counts the cases, given the group of each row and the cell of each case. `groups` and `columns`
+// don't include the totals.
+pub fn Grid.of(groups: [Size], columns: Size, cases: [Cell]) -> Grid {
+  require every case in cases { case.row < groups.size and case.column < columns }
+  claim result.height == groups.size + 1 and result.width == columns + 1 and result.groups == groups
 
   // Each case is counted once in its cell, in its row's total, in its column's and in the corner.
-  claim every row in 0..=rows {
+  claim every row in 0..=groups.size {
     every column in 0..=columns {
       result.counts[row][column] == cases.count(
-        case => (row == case.row or row == rows) and (column == case.column or column == columns)
+        case => (row == case.row or row == groups.size)
+          and (column == case.column or column == columns)
       )
     }
   }
 
+  rows = groups.size
   var counts = List.filled(rows + 1, List<Size>.filled(columns + 1, 0))
   for done, case in cases {
     invariant adds_up(counts, rows + 1, columns + 1)
@@ -70,7 +84,7 @@ pub fn Grid.of(rows: Size, columns: Size, cases: [Cell]) -> Grid {
     counts[rows][columns] += 1
   }
 
-  Grid { height: rows + 1, width: columns + 1, counts }
+  Grid { height: rows + 1, width: columns + 1, counts, groups }
 }
 
 pub fn Grid.has(self, cell: Cell) -> Bool { cell.row < @height and cell.column < @width }
@@ -81,4 +95,9 @@ pub fn Grid.is_total(self, cell: Cell) -> Bool {
   cell.row == @height - 1 or cell.column == @width - 1
 }
 
-expect Grid.of(0, 0, []).counts == [[0]]
+// The row of totals is a group by itself.
+pub fn Grid.are_grouped(self, row: Int, other: Int) -> Bool {
+  @groups.get(row) == @groups.get(other)
+}
+
+expect Grid.of([], 0, []).counts == [[0]]

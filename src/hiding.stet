@@ -36,6 +36,15 @@ pub fn hide(grid: Grid, threshold: Threshold) -> List<List<Figure>> {
     }
   }
 
+  // Nor does a small count that's split among a group's rows, though it has no cell of its own.
+  claim every row in 0..grid.height {
+    every column in 0..grid.width {
+      if 0 < grid.group_sum(grid.counts, Cell { row, column }) < threshold {
+        sum_could_differ(Cell { row, column }, grid, result)
+      }
+    }
+  }
+
   // A zero is never hidden, and nor is anything else without a reason.
   claim has_true_reasons(result, grid, threshold)
 
@@ -69,23 +78,38 @@ fn has_lone_hidden_cell(figures: [List<Figure>], width: Size) -> Bool {
 
 pub spec data Guess { counts: List<List<Int>> }
 
-// True if a reader can't rule out a table that has another count in this cell. The reader knows
-// that every row and column adds up, that what's shown is true, and that no hidden count is zero.
-// One who also knows how the hidden cells were chosen can rule out more.
+// True if a reader can't rule out these counts. The reader knows that every row and column adds up,
+// that what's shown is true, and that no hidden count is zero. One who also knows how the hidden
+// cells were chosen can rule out more.
+pub spec fn fits(counts: [List<Int>], grid: Grid, figures: [List<Figure>]) -> Bool {
+  require has_shape(figures, grid.height, grid.width)
+
+  adds_up(counts, grid.height, grid.width) and every row in 0..grid.height {
+    every column in 0..grid.width {
+      match figures[row][column] {
+        :shown(count) => counts[row][column] == count
+        :hidden(_) => counts[row][column] > 0
+      }
+    }
+  }
+}
+
+// True if a table with another count in this cell would fit.
 pub spec fn could_differ(cell: Cell, grid: Grid, figures: [List<Figure>]) -> Bool {
   require grid.has(cell), has_shape(figures, grid.height, grid.width)
 
   any guess: Guess {
-    adds_up(guess.counts, grid.height, grid.width)
-      and guess.counts[cell.row][cell.column] != grid.count(cell)
-      and every row in 0..grid.height {
-        every column in 0..grid.width {
-          match figures[row][column] {
-            :shown(count) => guess.counts[row][column] == count
-            :hidden(_) => guess.counts[row][column] > 0
-          }
-        }
-      }
+    fits(guess.counts, grid, figures) and guess.counts[cell.row][cell.column] != grid.count(cell)
+  }
+}
+
+// True if a table with another sum for this cell's group, in its column, would fit.
+pub spec fn sum_could_differ(cell: Cell, grid: Grid, figures: [List<Figure>]) -> Bool {
+  require grid.has(cell), has_shape(figures, grid.height, grid.width)
+
+  any guess: Guess {
+    fits(guess.counts, grid, figures)
+      and grid.group_sum(guess.counts, cell) != grid.group_sum(grid.counts, cell)
   }
 }
 

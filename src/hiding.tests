@@ -222,3 +222,39 @@ test "a loop may have to go through every row and column" {
   expect figures.map(line => line.count(figure => figure is :hidden(_))) == List.filled(30, 2) + [0]
   expect solved_by_subtraction(figures) == []
 }
+
+// ## Counts that are split among a group's rows
+
+// Returns the small sums of three rows that follow by subtraction, each by its top cell.
+fn sums_given_away(grid: Grid, figures: [List<Figure>]) -> List<Cell> {
+  var found = List<Cell>()
+  for top in 0..grid.height - 1 by 3 {
+    for column in 0..grid.width {
+      if not (0 < grid.counts[top..top + 3].sum(line => line[column]) < 5) { continue }
+
+      // Moving the group's cells to a new column makes their sum a hidden cell, in a new row.
+      // That changes some signs, which make no difference to which cells can be isolated.
+      var wider = figures.map(line => [Figure.shown(0)] + line)
+      for edit line in wider[top..top + 3] { line.swap(0, column + 1) }
+      var sums = List.filled(grid.width + 1, Figure.shown(0))
+      sums[0] = :hidden(:small)
+      sums[column + 1] = :hidden(:small)
+      wider.insert(0, sums)
+      if solved_by_subtraction(wider).has(Cell { row: 0, column: 0 }) {
+        found.push(Cell { row: top, column })
+      }
+    }
+  }
+
+  found
+}
+
+test "subtraction does find a sum whose cells only protect each other" {
+  counts: List<List<Int>> = [[1, 20], [2, 30], [0, 0], [20, 40], [0, 0], [0, 0]]
+  expect sums_given_away(grid_of(counts), hide(grid_of(counts), 5)) == [Cell { row: 0, column: 0 }]
+}
+
+test "no small sum of a group follows by subtraction" (amounts: [[Amount; 4]; 9]) {
+  grid = grid_of(amounts.map(line => line.map(amount => amount.count)), rows_per_group: 3)
+  expect sums_given_away(grid, hide(grid, 5)) == []
+}

@@ -12,8 +12,20 @@ pub fn Tally.of(counted: [Case]) -> Tally {
   claim result.is_of(counted)
   claim result.regions.is_sorted()
 
+  // The rows of one reason are a group.
+  claim every row in 0..=result.headings.size {
+    every other in 0..=result.headings.size {
+      result.grid.are_grouped(row, other)
+        == (result.headings.get(row)?.reason == result.headings.get(other)?.reason)
+    }
+  }
+
   regions = in_order(counted.map(case => case.region))
-  headings = headings_for(in_order(counted.map(case => case.reason)))
+  reasons = in_order(counted.map(case => case.reason))
+  headings = headings_for(reasons)
+  numbers = positions(reasons)
+  groups =
+    headings.map(heading => numbers.get(heading.reason) else panic("every reason has a number"))
   rows = positions(headings)
   columns = positions(regions)
   cells = counted.map(case => Cell {
@@ -29,7 +41,7 @@ pub fn Tally.of(counted: [Case]) -> Tally {
       and regions[cells[at].column] == case.region
   }
 
-  tally = Tally { headings, regions, grid: Grid.of(headings.size, regions.size, cells) }
+  tally = Tally { headings, regions, grid: Grid.of(groups, regions.size, cells) }
   prove every row in 0..=tally.headings.size {
     every column in 0..=tally.regions.size {
       tally.grid.counts[row][column]

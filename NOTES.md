@@ -14,7 +14,7 @@ SPEC.md is a short brief, so each of these is a guess that the owner should conf
 ## Rules that must always hold
 1. Merged complaints count as one case, under the decision standing at the cutoff.
 2. No very small count is published, not even as a total.
-3. No row or column with a published total has exactly one hidden cell, and no hidden count can be worked out by adding and subtracting the published ones.
+3. No row or column with a published total has exactly one hidden cell, and no hidden count can be worked out by adding and subtracting the published ones. Nor can a very small count for a reason, in one region or in all, that's split among its decisions.
 4. Every published number is the true count.
 5. Nothing is published if either server's listing is incomplete.
 6. A table is never published without its private explanation, and nothing private ends up in the table's file.
@@ -27,7 +27,7 @@ SPEC.md is a short brief, so each of these is a guess that the owner should conf
 - Only the regions and reasons that have a case in the quarter appear. They're matched and sorted by their exact bytes.
 - A region that's named `total` gets a column like any other. Only the last column is the real total, and the explanation has the same name for both.
 - The threshold is at least 3.
-- For each small cell in turn, the neighbors are chosen to hide the fewest totals, then the fewest cells, then the fewest cases. The table as a whole may hide more than the least that's possible.
+- For each small cell in turn, the neighbors are chosen to hide the fewest totals, then the fewest cells, then the fewest cases. Where a reason's count in a column is small, its top cell that isn't zero takes a neighbor from outside the reason's rows, and the explanation names that cell. The table as a whole may hide more than the least that's possible.
 - A page is tried up to four times, for 60 seconds each, and may be up to 1 GiB.
 - Both files begin with a byte-order mark. A label that a spreadsheet would run as a formula gets a `'` before it.
 - `--public` and `--private` can't lead to one file, by any spelling or link.

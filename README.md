@@ -30,7 +30,7 @@ A file with other contents is never replaced, and it's safe to repeat a run that
 
 ## Which reader is kept out
 
-Hiding keeps out a reader who has one table, adds and subtracts its numbers, and knows that a hidden count isn't zero. For that reader, every hidden cell has at least two possible counts. There may be no more than two, such as "1 or 2".
+Hiding keeps out a reader who has one table, adds and subtracts its numbers, and knows that a hidden count isn't zero. For that reader, every hidden cell has at least two possible counts. So has a small count for a reason with its three decisions added together, in one region or in all. There may be no more than two, such as "1 or 2". Other sums of hidden cells, such as all those in one row, can be worked out even if they're small.
 
 **It doesn't keep out a reader who also knows how the hidden cells are chosen.** The choice depends on the counts, so that reader can try each table that fits, and see which would have had these cells hidden. Sometimes only the true one would:
 
@@ -76,7 +76,8 @@ Proved:
 Checked on every run, by checks that are proved to be enough. If one failed, the command would stop with exit code 101 and save nothing:
 - No row or column has exactly one hidden cell.
 - Every small cell is on a true loop of hidden cells, around which a case could be shifted without changing any published number. It's proved to follow, for a table of any size, that each hidden cell has another count that fits. That's only about the first reader in [Which reader is kept out](#which-reader-is-kept-out).
-- From the same check, it's proved that a zero is never hidden, and that a count which isn't small is only hidden if it's on the one loop of the small cell that its explanation names.
+- Where a reason's three rows add up to a small count in some column, one of the loops changes that sum. It's proved to follow that another sum would fit, for the same reader.
+- From the same checks, it's proved that a zero is never hidden, and that a count which isn't small is only hidden if it's on the one loop of the small cell that its explanation names.
 
 Only tested:
 - That the search always finds a loop, so that those checks pass. On tables of 30 by 30, and one of 120 by 250 from the built program, a second reader also tries to solve for the hidden counts.

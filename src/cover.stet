@@ -1,8 +1,8 @@
-// Puts every small cell on a loop.
+// Puts every small cell on a loop, and gives every small sum of a group a loop that changes it.
 import ./grid { Cell, Grid, has_shape }
 import ./hiding { Threshold, is_small }
 import ./loops
-import ./shifts { Turn, is_loop, is_on }
+import ./shifts { Turn, is_loop, is_on, leaves_group }
 
 // `loops` has each loop by the small cell that it was chosen for. For each cell that's on a loop,
 // `protected` has the small cell that its first was chosen for.
@@ -41,15 +41,21 @@ pub fn Cover.of(grid: Grid, threshold: Threshold) -> Cover {
   for row, line in grid.counts {
     invariant cover.is_sound(grid, threshold)
     invariant every above in 0..row { cover.has_small_cells(above, grid.width, grid, threshold) }
+    invariant every done, _ in cover.loops { done.row < row }
 
     for column, count in line {
       invariant cover.is_sound(grid, threshold)
       invariant every above in 0..row { cover.has_small_cells(above, grid.width, grid, threshold) }
       invariant cover.has_small_cells(row, column, grid, threshold)
+      invariant every done, _ in cover.loops {
+        done.row < row or (done.row == row and done.column < column)
+      }
 
-      if not is_small(count, threshold) or cover.protected[row][column] is not none { continue }
+      if not is_small(count, threshold) { continue }
       small = Cell { row, column }
-      turns = loops.cheapest_through(small, grid, is_hidden)
+      hides_sum = starts_small_sum(small, grid, threshold)
+      if cover.protected[row][column] is not none and not hides_sum { continue }
+      turns = loops.cheapest_through(small, grid, is_hidden, hides_sum)
       for turn in turns { is_hidden[turn.cell.row][turn.cell.column] = true }
       mark(turns, small, edit cover.protected)
       prove not cover.loops.has(small)
@@ -60,7 +66,34 @@ pub fn Cover.of(grid: Grid, threshold: Threshold) -> Cover {
   cover
 }
 
-// The row's small cells are protected, as far as the column `end`.
+// True if the sum of this cell's group is small in its column, and none of it is above the cell.
+fn starts_small_sum(cell: Cell, grid: Grid, threshold: Threshold) -> Bool {
+  proved require grid.has(cell)
+  claim result == is_top_of_small_sum(cell, grid, threshold)
+
+  var sum = 0
+  for row in 0..grid.height {
+    invariant sum == grid.group_sum_above(row, grid.counts, cell)
+
+    if not grid.are_grouped(row, cell.row) { continue }
+    count = grid.counts[row][cell.column]
+    if row < cell.row and count > 0 { return false }
+    sum += count
+  }
+
+  sum < threshold
+}
+
+pub spec fn is_top_of_small_sum(cell: Cell, grid: Grid, threshold: Threshold) -> Bool {
+  require grid.has(cell)
+
+  grid.group_sum(grid.counts, cell) < threshold and every row in 0..cell.row {
+    if grid.are_grouped(row, cell.row) { grid.counts[row][cell.column] == 0 }
+  }
+}
+
+// The row's small cells are protected, as far as the column `end`, and so are the small sums that
+// start at them.
 pub spec fn Cover.has_small_cells(
   self,
   row: Int,
@@ -71,7 +104,13 @@ pub spec fn Cover.has_small_cells(
   require has_shape(@protected, grid.height, grid.width), 0 <= row < grid.height, end <= grid.width
 
   every column in 0..end {
-    if is_small(grid.counts[row][column], threshold) { @protected[row][column] is not none }
+    if is_small(grid.counts[row][column], threshold) {
+      @protected[row][column] is not none
+        and if is_top_of_small_sum(Cell { row, column }, grid, threshold) {
+          @loops.get(Cell { row, column }) is some(turns)
+            and leaves_group(Cell { row, column }, turns, grid)
+        }
+    }
   }
 }
 

@@ -44,9 +44,16 @@ pub spec fn column_sum(counts: [List<Int>], column: Int, end: Int) -> Int {
 pub spec fn Grid.group_sum(self, counts: [List<Int>], cell: Cell) -> Int {
   require has_shape(counts, @height, @width), @has(cell)
 
-  range_list(0, @height).sum(row => {
-    if @are_grouped(row, cell.row) { counts[row][cell.column] } else { 0 }
-  })
+  @group_sum_above(@height, counts, cell)
+}
+
+pub spec fn Grid.group_sum_above(self, end: Int, counts: [List<Int>], cell: Cell) -> Int {
+  require has_shape(counts, @height, @width), @has(cell), 0 <= end <= @height
+  decreases end
+
+  if end == 0 { return 0 }
+  above = @group_sum_above(end - 1, counts, cell)
+  if @are_grouped(end - 1, cell.row) { above + counts[end - 1][cell.column] } else { above }
 }
 
 // Counts the cases, given the group of each row and the cell of each case. `groups` and `columns`

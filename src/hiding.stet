@@ -1,9 +1,9 @@
 // Decides which cells to hide, and why.
 part proofs/hiding
 
-import ./cover { Cover }
+import ./cover { Cover, is_top_of_small_sum }
 import ./grid { Cell, Grid, adds_up, has_shape }
-import ./shifts { Turn, is_loop, is_on }
+import ./shifts { Turn, is_loop, is_on, leaves_group }
 
 // The smallest count, other than zero, that may be shown. With 2, every small count would be known
 // to be a 1.

@@ -1,7 +1,7 @@
 // Finds the cells that have to be hidden along with a small one. shifts.stet says what a loop is,
 // and why hiding one is enough.
 import ./grid { Cell, Grid }
-import ./shifts { Turn, is_loop, is_on }
+import ./shifts { Turn, is_loop, is_on, leaves_group }
 
 // A row or a column. The rows are numbered first, and then the columns.
 type Line = Size
@@ -14,16 +14,29 @@ Cost is Ordered
 data Route { lines: List<Line>, cost: Cost }
 
 // Returns the cheapest loop through a cell that isn't zero. There's always one, since a case could
-// be added to a cell, to its two totals and to the grand total.
-pub fn cheapest_through(cell: Cell, grid: Grid, is_hidden: [List<Bool>]) -> List<Turn> {
+// be added to a cell, to its two totals and to the grand total. With `hides_sum`, the loop has no
+// other cell of the same group in that column.
+pub fn cheapest_through(
+  cell: Cell,
+  grid: Grid,
+  is_hidden: [List<Bool>],
+  hides_sum: Bool = false,
+) -> List<Turn> {
   require grid.count(cell) > 0
   claim is_loop(result, grid) and is_on(cell, result)
+  claim if hides_sum { leaves_group(cell, result, grid) }
+
+  is_barred = List.filled_by(grid.height, row => {
+    row == cell.row or (hides_sum and grid.are_grouped(row, cell.row))
+  })
 
   (row, column) = (cell.row, grid.height + cell.column)
   var best: Route? = none
   for (from, to) in [(row, column), (column, row)] {
     if not can_turn(grid, from, to) { continue }
-    if way_back(grid, is_hidden, from, to, limit: best?.cost) is some(route) { best = route }
+    if way_back(grid, is_hidden, is_barred, from, to, limit: best?.cost) is some(route) {
+      best = route
+    }
   }
 
   lines = best?.lines else panic("every cell that isn't zero is on a loop")
@@ -31,6 +44,10 @@ pub fn cheapest_through(cell: Cell, grid: Grid, is_hidden: [List<Bool>]) -> List
 
   // The search isn't proved, so its answer is checked.
   if not (is_loop(turns, grid) and is_on(cell, turns)) { panic("the search finds a true loop") }
+  if hides_sum and not leaves_group(cell, turns, grid) {
+    panic("the search keeps off barred cells")
+  }
+
   turns
 }
 
@@ -64,8 +81,17 @@ fn Cost.plus_hiding(self, cell: Cell, grid: Grid) -> Cost {
 data Visit { cost: Cost, previous: Line }
 
 // Closes a loop whose first turn is from `home` into `start`, by Dijkstra's algorithm. Returns none
-// if there's no way back that costs less than the limit.
-fn way_back(grid: Grid, is_hidden: [List<Bool>], home: Line, start: Line, limit: Cost?) -> Route? {
+// if there's no way back that costs less than the limit. `is_barred` says which cells of the first
+// turn's column it can't use.
+fn way_back(
+  grid: Grid,
+  is_hidden: [List<Bool>],
+  is_barred: [Bool],
+  home: Line,
+  start: Line,
+  limit: Cost?,
+) -> Route? {
+  column = crossing(grid, home, start).column
   line_count = grid.height + grid.width
   var visits = List<Visit?>.filled(line_count, none), queue = Heap<(Cost, Line)>()
   visits[start] = Visit { cost: Cost {}, previous: home }
@@ -78,8 +104,11 @@ fn way_back(grid: Grid, is_hidden: [List<Bool>], home: Line, start: Line, limit:
 
     (first, end) = if line < grid.height { (grid.height, line_count) } else { (0, grid.height) }
     for next in first..end {
-      if (line == start and next == home) or not can_turn(grid, line, next) { continue }
       cell = crossing(grid, line, next)
+      if (cell.column == column and is_barred[cell.row]) or not can_turn(grid, line, next) {
+        continue
+      }
+
       new_cost = if is_hidden[cell.row][cell.column] { cost } else { cost.plus_hiding(cell, grid) }
       if visits[next] is some(known) and known.cost <= new_cost { continue }
       visits[next] = Visit { cost: new_cost, previous: line }

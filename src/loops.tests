@@ -33,6 +33,14 @@ test "two 1s in a row don't protect each other, since their sum would give both 
   expect drawn([[1, 1, 9], [9, 9, 9]]) == "x.x. x.x. ...."
 }
 
+test "a loop that has to hide a group's sum leaves the group, though a cheaper one stays in it" {
+  grid = grid_of([[1, 20], [2, 30], [50, 60], [7, 8]], rows_per_group: 2)
+  is_hidden = grid.counts.map(line => line.map(count => count < 5))
+  (hides_sum, rows) = each((false, [0, 0, 1, 1]), (true, [0, 0, 3, 3]))
+  turns = cheapest_through(Cell { row: 0, column: 0 }, grid, is_hidden, hides_sum)
+  expect turns.map(step => Int(step.cell.row)).sorted() == rows[..]
+}
+
 // ## A model, which tries every way to move each count by one
 
 // How many totals, cells and cases would be hidden that aren't already.

@@ -42,6 +42,16 @@ fn Turn.effect_on_column(self, column: Int, height: Size) -> Int {
 
 pub fn is_on(cell: Cell, turns: [Turn]) -> Bool { turns.any(turn => turn.cell == cell) }
 
+// True if the loop has no other cell of this one's group in its column. The shift then changes the
+// group's sum too.
+pub fn leaves_group(cell: Cell, turns: [Turn], grid: Grid) -> Bool {
+  turns.all(turn => {
+    turn.cell == cell
+      or turn.cell.column != cell.column
+      or not grid.are_grouped(turn.cell.row, cell.row)
+  })
+}
+
 // The counts after the shift.
 pub spec fn shifted(grid: Grid, turns: [Turn]) -> [List<Int>] {
   require every turn in turns { grid.has(turn.cell) }

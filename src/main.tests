@@ -278,6 +278,17 @@ test "nothing is published from an appeal that's strange, or that has no decisio
   })
 }
 
+test "a case isn't published as undecided when an appeal has affirmed its decision" {
+  page = `{"as_of": "2027-01-09T00:00:00Z", "total": 1, "items": [RECORD]}`
+  undecided = complaint("n0", "North", "upheld").replace("2026-11-02", "2027-01-08")
+  affirmed = reversal("a1", "n0", "2027-01-05").replace("reversed_to_dismissed", "affirmed")
+  with_servers(() => {
+    set_peer_behavior("moderation", Behavior { body: page.replace("RECORD", undecided) })
+    set_peer_behavior("appeals", Behavior { body: page.replace("RECORD", affirmed) })
+    expect_refused(command, 1, "case n0", "lists no decision before it")
+  })
+}
+
 // ## Saving
 
 test "whatever fails, a table is whole and explained, and running again finishes the job" {

@@ -39,6 +39,43 @@ pub spec fn appeals_fit(cutoff: Moment, complaints: [Complaint], appeals: [Appea
   }
 }
 
+// Whatever its outcome, an appeal of one of the quarter's cases has a moderator's decision to
+// judge.
+pub spec fn appeals_follow_decisions(
+  groups: [Int],
+  complaints: [Complaint],
+  appeals: [Appeal],
+  covered: Period,
+) -> Bool {
+  require groups.size == complaints.size
+
+  every appeal in appeals {
+    if appeal.decided_at <= covered.cutoff
+        and position_of(appeal.case_id, complaints) is some(position)
+        and is_counted(groups[position], groups, complaints, covered) {
+      any ruling in decisions_of(groups[position], groups, complaints, complaints.size) {
+        ruling.at <= appeal.decided_at
+      }
+    }
+  }
+}
+
+pub spec fn was_appealed(
+  survivor: Int,
+  groups: [Int],
+  complaints: [Complaint],
+  appeals: [Appeal],
+  cutoff: Moment,
+) -> Bool {
+  require groups.size == complaints.size
+
+  any appeal in appeals {
+    appeal.decided_at <= cutoff
+      and position_of(appeal.case_id, complaints) is some(position)
+      and groups[position] == survivor
+  }
+}
+
 // True of a survivor if one of its group was opened before the quarter's end, and none before its
 // start.
 pub spec fn is_counted(

@@ -56,11 +56,16 @@ pub fn join(complaints: [Complaint], appeals: [Appeal], covered: Period) -> List
   claim succeeds
     == (merges_fit(covered.cutoff, complaints)
       and appeals_fit(covered.cutoff, complaints, appeals)
-      and every survivor in counted {
-        not rulings.is_reversed_first(
-          rulings_of(survivor, groups, complaints, appeals, covered.cutoff)
-        )
-      })
+      and appeals_follow_decisions(groups, complaints, appeals, covered))
+
+  // A case that was heard on appeal had been decided, so it's never counted as undecided.
+  claim if succeeds {
+    every at, survivor in counted {
+      if was_appealed(survivor, groups, complaints, appeals, covered.cutoff) {
+        result[at].decision != :undecided
+      }
+    }
+  }
 
   positions = positions_by_id(complaints)
   survivors = survivors_at(covered.cutoff, complaints, positions)

@@ -114,7 +114,7 @@ fn replayed(drafts: [Draft], appeals: [(Size, Outcome, When)]) -> List<Case>? {
       if verdicts.any(it => it.0 == :dismissed) { decision = :dismissed }
 
       heard = appeals.filter(it => owners[it.0] == owner and it.2.day == today)
-      if decision == :undecided and heard.any(it => it.1 != :affirmed) { return none }
+      if decision == :undecided and not heard.is_empty() { return none }
       if heard.any(it => it.1 == :reversed_to_upheld) { decision = :upheld }
       if heard.any(it => it.1 == :reversed_to_dismissed) { decision = :dismissed }
     }

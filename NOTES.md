@@ -22,7 +22,7 @@ SPEC.md is a short brief, so each of these is a guess that the owner should conf
 ## Other rules
 - Quarters are in UTC. The cutoff can't come before the quarter's end, and what happened at the cutoff itself counts.
 - Of two rulings at the same moment, an appeal wins over a moderator's, and then a dismissal wins.
-- Nothing is published if, by the cutoff, a merge or an appeal names an unlisted complaint or merges form a circle, in any quarter. Nor is it if one of this quarter's cases was reversed before a moderator had decided it.
+- Nothing is published if, by the cutoff, a merge or an appeal names an unlisted complaint or merges form a circle, in any quarter. Nor is it if one of this quarter's cases has an appeal, with any outcome, from before a moderator had decided it.
 - A record with an unknown field, or a blank region or reason, is refused.
 - Only the regions and reasons that have a case in the quarter appear. They're matched and sorted by their exact bytes.
 - A region that's named `total` gets a column like any other. Only the last column is the real total, and the explanation has the same name for both.

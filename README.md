@@ -67,7 +67,7 @@ The proofs start from the options and the pages as they were parsed, and are abo
 
 Proved:
 - **The listings.** One is only accepted if all its pages are of one snapshot, which reaches the cutoff, and it has as many different records as its total says. No file is saved until both have been accepted.
-- **The cases.** Complaints that were merged by the cutoff are one case, in the quarter of the first of them, with the survivor's region and reason. Its decision is the latest decision or reversal on any of them at or before the cutoff. The join refuses records only for the mismatches in NOTES.md, and always for those.
+- **The cases.** Complaints that were merged by the cutoff are one case, in the quarter of the first of them, with the survivor's region and reason. Its decision is the latest decision or reversal on any of them at or before the cutoff. One that was heard on appeal by then is never counted as undecided. The join refuses records only for the mismatches in NOTES.md, and always for those.
 - **The table.** Read back as CSV, it has only its labels and its figures. Each figure is either the word `hidden`, or the number of cases that have its labels, and then that number isn't small. Every case has a row and a column.
 - **The explanation.** It has one line for each hidden cell, with its labels, its true count and the reason, and no other lines but its titles.
 - **The options.** The quarter, the cutoff and the threshold that were read from the command line are the ones used, and each text goes to the file that was named for it.

@@ -14,7 +14,7 @@ pub type Mismatch =
   | merged_into_unlisted(complaint: Text, target: Text)
   | appeal_of_unlisted(appeal: Text, complaint: Text)
   | merged_in_circle(complaint: Text)
-  | reversed_before_decided(complaint: Text)
+  | appealed_before_decided(appeal: Text, complaint: Text)
 
 pub Mismatch is Shown {
   fn text(self) -> LogLine {
@@ -24,8 +24,7 @@ pub Mismatch is Shown {
       :appeal_of_unlisted(appeal, complaint) =>
         "appeal {appeal} is about case {complaint}, which the moderation server didn't list"
       :merged_in_circle(complaint) => "the merges of case {complaint} lead back to it"
-      :reversed_before_decided(complaint) =>
-        "an appeal reversed case {complaint}, but the moderation server lists no decision before it"
+      :appealed_before_decided(appeal, complaint) => "appeal {appeal} is about case {complaint}, but the moderation server lists no decision before it"
     }
   }
 }
@@ -70,9 +69,11 @@ pub fn join(complaints: [Complaint], appeals: [Appeal], covered: Period) -> List
   positions = positions_by_id(complaints)
   survivors = survivors_at(covered.cutoff, complaints, positions)
   var histories = histories_by_survivor(complaints, survivors)
+  first_decided = histories.map(history => history.rulings.min_by(ruling => ruling.at)?.at)
   spec before = histories
   for done, appeal in appeals {
     invariant appeals_fit(covered.cutoff, complaints, appeals[..done])
+    invariant appeals_follow_decisions(groups, complaints, appeals[..done], covered)
     invariant histories.size == before.size and every at, history in histories {
       history.opened_at == before[at].opened_at
         and history.rulings == rulings_of(at, groups, complaints, appeals[..done], covered.cutoff)
@@ -82,8 +83,14 @@ pub fn join(complaints: [Complaint], appeals: [Appeal], covered: Period) -> List
     if appeal.decided_at > covered.cutoff { continue }
     position =
       positions.get(appeal.case_id) else fail Mismatch.appeal_of_unlisted(appeal.id, appeal.case_id)
+    survivor = survivors[position]
+    edit history = histories[survivor]
+    was_decided = first_decided[survivor] is some(at) and at <= appeal.decided_at
+    if covered.quarter.has(history.opened_at) and not was_decided {
+      fail Mismatch.appealed_before_decided(appeal.id, appeal.case_id)
+    }
+
     verdict = appeal.outcome.new_verdict else continue
-    edit history = histories[survivors[position]]
     history.rulings.push(Ruling { verdict, forum: :appeal, at: appeal.decided_at })
   }
 
@@ -102,12 +109,6 @@ pub fn join(complaints: [Complaint], appeals: [Appeal], covered: Period) -> List
 
     invariant cases.size == done.size and every at, survivor in done {
       is_case(cases[at], complaints[survivor], histories[survivor].rulings, covered.cutoff)
-    }
-
-    invariant every at in 0..position {
-      if is_counted(at, groups, complaints, covered) {
-        not rulings.is_reversed_first(histories[at].rulings)
-      }
     }
 
     if survivors[position] == position and covered.quarter.has(history.opened_at) {
@@ -165,10 +166,8 @@ fn histories_by_survivor(complaints: [Complaint], survivors: [Size]) -> List<His
 }
 
 fn case_at(cutoff: Moment, survivor: Complaint, history: [Ruling]) -> Case {
-  claim fails == rulings.is_reversed_first(history)
-  claim if succeeds { is_case(result, survivor, history, cutoff) }
+  claim is_case(result, survivor, history, cutoff)
 
-  if rulings.starts_with_appeal(history) { fail Mismatch.reversed_before_decided(survivor.id) }
   decision: Decision = match rulings.standing(history, cutoff)?.verdict {
     some(:upheld) => :upheld
     some(:dismissed) => :dismissed

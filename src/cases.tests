@@ -70,10 +70,16 @@ test "records that don't fit together are refused" {
   expect joined([merged(opened("a", 1), "b", 2)]) fails :merged_into_unlisted("a", "b")
   expect joined([], [appeal("a", each(Outcome.all), 2)]) fails :appeal_of_unlisted("appeal", "a")
   expect joined([merged(opened("a", 1), "a", 2)]) fails :merged_in_circle("a")
-  expect joined(
-    [opened("a", 1)],
-    [appeal("a", :reversed_to_upheld, 2)],
-  ) fails :reversed_before_decided("a")
+}
+
+test "an appeal needs a decision before it, or at the same moment, whatever its outcome" {
+  appeals = [appeal("a", each(Outcome.all), 2)]
+  expect joined([decided(opened("a", 1), :upheld, 2)], appeals).size == 1
+  expect joined([opened("a", 1)], appeals) fails :appealed_before_decided("appeal", "a")
+  expect joined([decided(opened("a", 1), :upheld, 3)], appeals) fails :appealed_before_decided(
+    "appeal",
+    "a",
+  )
 }
 
 // ## A model, which replays the days in order
@@ -139,7 +145,7 @@ fn expect_as_replayed(drafts: [Draft], appeals: [(Size, Outcome, When)]) {
     expect joined(complaints, listed).sorted_by(found => found.region[..])
       == expected.sorted_by(found => found.region[..])
   } else {
-    expect joined(complaints, listed) fails :merged_in_circle(_) | :reversed_before_decided(_)
+    expect joined(complaints, listed) fails :merged_in_circle(_) | :appealed_before_decided(_, _)
   }
 }
 

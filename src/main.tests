@@ -270,7 +270,10 @@ test "nothing is published from an appeal that's strange, or that has no decisio
     (record.replace("reversed_to_dismissed", "reversed"), "the appeals server's listing"),
     (record.replace("2027-01-05", "2027-02-30"), "the appeals server's listing"),
     (record.replace("n0", "gone"), "appeal a1 is about case gone"),
-    (record.replace("2027-01-05", "2026-11-02"), "an appeal reversed case n0"),
+    (
+      record.replace("2027-01-05", "2026-11-02"),
+      "appeal a1 is about case n0, but the moderation server lists no decision",
+    ),
   )
   with_servers(() => {
     set_peer_behavior("appeals", Behavior { body: page.replace("RECORD", strange) })

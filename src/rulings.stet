@@ -26,14 +26,6 @@ pub fn standing(rulings: [Ruling], cutoff: Moment) -> Ruling? {
   rulings.filter(ruling => ruling.at <= cutoff).max_by(ruling => ruling.rank())
 }
 
-// An appeal can only reverse what a moderator has decided. So if one comes first, the moderator's
-// decision is missing.
-pub fn starts_with_appeal(rulings: [Ruling]) -> Bool {
-  claim result == is_reversed_first(rulings)
-
-  rulings.min_by(ruling => ruling.rank())?.forum == :appeal
-}
-
 // True if a ruling was made by the cutoff, and none that was made by then overrides it.
 pub spec fn is_standing(ruling: Ruling, rulings: [Ruling], cutoff: Moment) -> Bool {
   ruling.at <= cutoff and every other in rulings {
@@ -44,13 +36,5 @@ pub spec fn is_standing(ruling: Ruling, rulings: [Ruling], cutoff: Moment) -> Bo
     } else {
       other.verdict == ruling.verdict or ruling.verdict == :dismissed
     }
-  }
-}
-
-// True if an appeal came before every moderator's decision.
-pub spec fn is_reversed_first(rulings: [Ruling]) -> Bool {
-  any appeal in rulings {
-    appeal.forum == :appeal
-      and every other in rulings { other.forum == :appeal or other.at > appeal.at }
   }
 }

@@ -22,9 +22,3 @@ test "at the same moment an appeal wins, and then a dismissal" {
   expect standing([loser, winner], hour(1)) == winner
   expect standing([winner, loser], hour(1)) == winner
 }
-
-test "a reversal needs a decision before it" {
-  expect not starts_with_appeal([])
-  expect not starts_with_appeal([reversed(:dismissed, 1), decided(:upheld, 1)])
-  expect starts_with_appeal([decided(:upheld, 2), reversed(:dismissed, 1)])
-}

@@ -28,6 +28,11 @@ pub fn save(report: Report, table_file: Path, explanation_file: Path) {
     file == explanation_file and io.is_within(table_file, explanation_file) returned false
   }
 
+  // Only a regular file is read, since a pipe or a device may never end.
+  claim before io.read(file, _) {
+    any io.stat(path) returned found { path == file and found?.kind == :file }
+  }
+
   claim never uses files except [
     files.read,
     io.save_new,

@@ -4,12 +4,13 @@
 import io
 import ./report { Report }
 
-pub type Refusal = taken(name: Text) | same_file
+pub type Refusal = taken(name: Text) | not_file(name: Text) | same_file
 
 pub Refusal is Shown {
   fn text(self) -> LogLine {
     match self {
       :taken(name) => "{name} already exists with other contents, and won't be replaced"
+      :not_file(name) => "{name} already exists, and isn't a regular file"
       :same_file => "the table and its explanation need separate files"
     }
   }
@@ -76,6 +77,7 @@ fn confirm_saved(file: Path, contents: Str) {
     any io.read(path, _) returned found { path == file and found == contents.bytes }
   }
 
+  if io.stat(file)?.kind != :file { fail Refusal.not_file("{file}") }
   if io.read(file) != contents.bytes { fail Refusal.taken("{file}") }
   io.sync_parent(file)  // The run that saved it may have been killed before it got this far.
 }

@@ -1,6 +1,6 @@
 // These tests run the real main against two fake servers, on a simulated machine.
 import server/scenarios {
-  Behavior, FakeResponse, PeerRequest, Peers, check_concurrent, peer_address, read_file,
+  Behavior, FakeResponse, PeerRequest, Peers, check_concurrent, main_host, peer_address, read_file,
   run_command, write_file, set_peer, set_peer_behavior,
 }
 
@@ -330,6 +330,14 @@ test "whatever fails, two names for one file never leave the explanation in the 
   with_servers(() => {
     _ = simulate(() => run_command(command.replace("why.csv", "./table.csv")))
     expect read_file("table.csv") is none
+  })
+}
+
+test "nor do two names that differ in case, on a disk that ignores it" {
+  with_servers(() => {
+    main_host().edit_disk(disk => disk.ignores_case = true)
+    _ = simulate(() => run_command(command.replace("why.csv", "Table.csv")))
+    expect read_file("table.csv") is none and read_file("Table.csv") is none
   })
 }
 

@@ -334,10 +334,40 @@ test "whatever fails, two names for one file never leave the explanation in the 
 }
 
 test "nor do two names that differ in case, on a disk that ignores it" {
-  with_servers(() => {
-    main_host().edit_disk(disk => disk.ignores_case = true)
+  on_a_mac(() => {
     _ = simulate(() => run_command(command.replace("why.csv", "Table.csv")))
     expect read_file("table.csv") is none and read_file("Table.csv") is none
+  })
+}
+
+// Runs the command on a disk that ignores case and how accents are encoded, as a Mac's does.
+fn on_a_mac(scene: fn()) {
+  with_servers(() => {
+    main_host().edit_disk(disk => disk.ignores_case = true)
+    write_file("out/other", "")
+    write_file("private/other", "")
+    scene()
+  })
+}
+
+test "however one file is spelled twice, the explanation is never written to it" {
+  folder = each("out", "OUT", "./out", "./Out", "Out/.", "private/../Out")
+  name = each("\u{e9}t\u{e9}.csv", "\u{c9}t\u{e9}.CSV", "e\u{301}te\u{301}.csv")
+  on_a_mac(() => {
+    // Any attempt to save would be reported as a full disk.
+    main_host().edit_disk(disk => disk.free_bytes = 0)
+    arguments = command
+      .replace("table.csv", "./out/./\u{e9}t\u{e9}.csv")
+      .replace("why.csv", "{folder}/{name}")
+    expect_refused(arguments, 3, "separate files")
+  })
+}
+
+test "the two files may have one name in different folders" {
+  on_a_mac(() => {
+    expect run_command(command.replace("table", "out/q4").replace("why", "private/q4")).exit_code
+      == 0
+    expect read_file("out/q4.csv") == expected_table
   })
 }
 

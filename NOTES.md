@@ -30,5 +30,5 @@ SPEC.md is a short brief, so each of these is a guess that the owner should conf
 - For each small cell in turn, the neighbors are chosen to hide the fewest totals, then the fewest cells, then the fewest cases. Where a reason's count in a column is small, its top cell that isn't zero takes a neighbor from outside the reason's rows, and the explanation names that cell. The table as a whole may hide more than the least that's possible.
 - A page is tried up to four times, for 60 seconds each, and may be up to 1 GiB.
 - Both files begin with a byte-order mark. A label that a spreadsheet would run as a formula gets a `'` before it.
-- `--public` and `--private` can't lead to one file, by any spelling or link. Neither can be a pipe, a device or a folder.
+- `--public` and `--private` can't lead to one file, by any spelling or link. On any disk, they're refused if the last names in which they differ only differ in case. Neither can be a pipe, a device or a folder.
 - If saving the table fails, its explanation may be left without it.

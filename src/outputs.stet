@@ -2,6 +2,7 @@
 // each other's hidden counts. A file that already has the right contents counts as saved, so that
 // an interrupted run can be repeated.
 import io
+import unicode
 import ./report { Report }
 
 pub type Refusal = taken(name: Text) | not_file(name: Text) | same_file
@@ -44,13 +45,15 @@ pub fn save(report: Report, table_file: Path, explanation_file: Path) {
 
   // This resolves links and dots, even if neither file exists yet.
   if io.is_within(table_file, explanation_file) { fail Refusal.same_file }
+  if differ_only_in_case(table_file, explanation_file) { fail Refusal.same_file }
 
   // Asking first keeps a refused run from leaving an explanation of some other table.
   if io.exists(table_file) { confirm_saved(table_file, report.public_table) }
 
   save_explanation(explanation_file, report.explanation)
 
-  // Where a disk ignores case, two paths can only be seen to name one file once it exists.
+  // Some names for one file, such as those of a folder that's mounted twice, only show once it
+  // exists.
   if io.is_same_file(table_file, explanation_file) {
     io.remove(explanation_file)
     fail Refusal.same_file
@@ -59,6 +62,23 @@ pub fn save(report: Report, table_file: Path, explanation_file: Path) {
   io.save_new(table_file, report.public_table) catch io.Error { reason: :exists, .. } {
     confirm_saved(table_file, report.public_table)
   }
+}
+
+// True if the last names in which two paths differ would be one name on a disk that ignores case
+// and how accents are encoded. What comes before those names may well lead to one folder.
+fn differ_only_in_case(one: Path, other: Path) -> Bool {
+  var ones = names_in(one), others = names_in(other)
+  while ones.pop() is some(name) and others.pop() is some(other_name) {
+    if name != other_name {
+      return unicode.name_key(name) == unicode.name_key(other_name)
+    }
+  }
+
+  false
+}
+
+fn names_in(path: Path) -> List<Text> {
+  path.display().split('/').filter(name => name != "" and name != ".").map(name => "{name}")
 }
 
 fn save_explanation(file: Path, explanation: Str) {

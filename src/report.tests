@@ -70,6 +70,12 @@ test "a label can't add a cell or run as a formula" {
   expect lines[1][2..] == ["'=1+1", "upheld", "9", "9"]
 }
 
+test "a region named total can be told from the totals" {
+  report = report_of([("spam", :upheld, "total", 2), ("spam", :upheld, "North", 9)])
+  expect csv.rows(report.public_table, ',')[0][4..] == ["North", "total (region)", "total"]
+  expect csv.rows(report.explanation, ',')[1..3].map(line => line[4]) == ["North", "total (region)"]
+}
+
 // ## A reader who wants the count for one region and reason, whatever was decided
 
 // Takes the other reasons' figures away from a column's total. Returns none if any is hidden.

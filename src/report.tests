@@ -76,6 +76,38 @@ test "a region named total can be told from the totals" {
   expect csv.rows(report.explanation, ',')[1..3].map(line => line[4]) == ["North", "total (region)"]
 }
 
+const awkward: [Str; 10] = [
+  "quarter",
+  "cutoff",
+  "reason",
+  "decision",
+  "total",
+  "all",
+  "total (region)",
+  "total (region) (region)",
+  "=a",
+  "'=a",
+]
+
+type Pick = Size where it < 10
+
+test "every column, row and hidden cell has a name of its own" (picks: List<(Pick, Pick)>) {
+  report = report_of(
+    picks.map(((reason, region)) => (awkward[reason], Decision.upheld, awkward[region], 1))
+  )
+  lines = csv.rows(report.public_table, ',')
+  expect Set.of(lines[0]).size == lines[0].size
+  expect Set.of(lines.map(line => copy line[2..4])).size == lines.size
+
+  // Each line of the explanation leads back to a hidden cell, and to one that no other line names.
+  explained = csv.rows(report.explanation, ',')[1..]
+  expect Set.of(explained.map(entry => copy entry[2..5])).size == explained.size
+  for entry in explained {
+    line = lines.first_where(line => line[2..4] == entry[2..4]) else panic("it names a row")
+    expect line[lines[0].find(entry[4]) else panic("it names a column")] == "hidden"
+  }
+}
+
 // ## A reader who wants the count for one region and reason, whatever was decided
 
 // Takes the other reasons' figures away from a column's total. Returns none if any is hidden.

@@ -25,7 +25,7 @@ SPEC.md is a short brief, so each of these is a guess that the owner should conf
 - Nothing is published if, by the cutoff, a merge or an appeal names an unlisted complaint or merges form a circle, in any quarter. Nor is it if one of this quarter's cases has an appeal, with any outcome, from before a moderator had decided it.
 - A record with an unknown field, or a blank region or reason, is refused.
 - Only the regions and reasons that have a case in the quarter appear. They're matched and sorted by their exact bytes.
-- A region that's named `total` gets a column like any other. Only the last column is the real total, and the explanation has the same name for both.
+- A region that's named like another column, such as `total`, is written as `total (region)` in both files. One whose name already ends in ` (region)` gets another.
 - The threshold is at least 3.
 - For each small cell in turn, the neighbors are chosen to hide the fewest totals, then the fewest cells, then the fewest cases. Where a reason's count in a column is small, its top cell that isn't zero takes a neighbor from outside the reason's rows, and the explanation names that cell. The table as a whole may hide more than the least that's possible.
 - A page is tried up to four times, for 60 seconds each, and may be up to 1 GiB.

@@ -84,6 +84,6 @@ Only tested:
 - That the loop is the cheapest, against brute force on tables of 2 by 3.
 - Where a quarter begins and ends, reading the command line, and how the quarter and the cutoff are spelled in the files.
 - Asking for each page, reading its JSON, and that a whole listing is accepted with the records that were sent. Each server is tried with a listing that's old, and with each page damaged or changed.
-- That only the labels with a case appear, that the reasons are in order, and that a label can't run as a formula.
+- That only the labels with a case appear, that the reasons are in order, that no two columns or rows have one name, and that a label can't run as a formula.
 - That a file is never replaced, and that two names for one file are refused.
 - What's left after network faults, kills, power cuts and two runs at once, in simulation.

@@ -47,7 +47,7 @@ fn public_table(
   claim is_table(result, covered, headings, regions, figures)
   claim every row in result { row.size > 0 }
 
-  var rows: List<List<Text>> = [titles() + regions.map(region => "{region}") + ["total"]]
+  var rows: List<List<Text>> = [titles() + regions.map(region => region_title(region)) + ["total"]]
   for row, line in figures {
     invariant is_table(rows, covered, headings, regions, figures[..row])
     invariant every each in rows { each.size > 0 }
@@ -98,7 +98,7 @@ fn explanation(
 
       :hidden(why) = figure else continue
       entry = heading(covered, tally.headings, row) + [
-        "{region_name(tally, column)}",
+        region_name(tally, column),
         "{tally.grid.count(Cell { row, column })}",
         explained(why, tally, threshold),
       ]
@@ -132,6 +132,18 @@ fn row_names(headings: [Heading], row: Size) -> (Str, Str) {
   (headings[row].reason, headings[row].decision.name)
 }
 
-fn region_name(tally: Tally, column: Size) -> Str {
-  if column == tally.regions.size { "total" } else { tally.regions[column] }
+fn region_name(tally: Tally, column: Size) -> Text {
+  if column == tally.regions.size { "total" } else { region_title(tally.regions[column]) }
+}
+
+// A region that's named like one of the table's own columns gets a mark. So does one that seems to
+// have the mark already, which keeps those two apart.
+fn region_title(region: Str) -> Text {
+  if needs_mark(region) { "{region}{region_mark}" } else { "{region}" }
+}
+
+const region_mark = " (region)"
+
+fn needs_mark(region: Str) -> Bool {
+  region is "quarter" | "cutoff" | "reason" | "decision" | "total" or region.ends_with(region_mark)
 }

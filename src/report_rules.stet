@@ -1,4 +1,5 @@
-// What the claims of Report.of mean. None of this runs, and it shares no code with the report.
+// What the claims of Report.of mean. None of this runs, and it shares no code with the report but
+// needs_mark, which is only tested.
 part of report
 
 // The titles, and then each row's heading followed by its figures.
@@ -130,5 +131,6 @@ pub spec fn decision_at(headings: [Heading], row: Int) -> [u8] {
 }
 
 pub spec fn region_at(regions: [Label], column: Int) -> [u8] {
-  if regions.get(column) is some(region) { region } else { "total" }
+  region = regions.get(column) else return "total"
+  if needs_mark(region) { region + " (region)" } else { region }
 }

@@ -3,18 +3,15 @@
 # counts that are kept here as the records are made up. An argument sets the number of cases.
 import collections
 import csv
-import http.server
-import json
 import os
 import random
 import subprocess
 import sys
-import threading
 import time
-import urllib.parse
+
+import servers
 
 CASES = int(sys.argv[1]) if len(sys.argv) > 1 else 200_000
-PAGE = 5000
 REGIONS = [f"région {n}" for n in range(250)]
 REASONS = [f"reason {n}" for n in range(40)]
 NOVEMBER = "2026-11-01T00:00:00Z"
@@ -60,40 +57,13 @@ for number in range(CASES):
 
 listings["/cases"].reverse()
 
-
-class Servers(http.server.BaseHTTPRequestHandler):
-    def do_GET(self):
-        url = urllib.parse.urlparse(self.path)
-        records = listings[url.path]
-        start = int(urllib.parse.parse_qs(url.query).get("cursor", ["0"])[0])
-        body = json.dumps({
-            "as_of": "2027-01-09T00:00:00Z",
-            "total": len(records),
-            "items": records[start:start + PAGE],
-            "next": str(start + PAGE) if start + PAGE < len(records) else None,
-        }).encode()
-        self.send_response(200)
-        self.send_header("Content-Length", str(len(body)))
-        self.end_headers()
-        self.wfile.write(body)
-
-    def log_message(self, *_):
-        pass
-
-
-server = http.server.ThreadingHTTPServer(("127.0.0.1", int(os.environ["PORT"])), Servers)
-threading.Thread(target=server.serve_forever, daemon=True).start()
-address = f"http://127.0.0.1:{server.server_port}"
-settings = {
-    "MODERATION_URL": address, "MODERATION_TOKEN": "placeholder",
-    "APPEALS_URL": address, "APPEALS_TOKEN": "placeholder",
-}
+environment = servers.serve(listings)
 
 os.umask(0o022)
 arguments = "2026-Q4 --cutoff 2027-01-07T00:00:00Z --public table.csv --private why.csv".split()
 for attempt in ["first", "repeated"]:
     started = time.monotonic()
-    subprocess.run([os.environ["PROGRAM"], *arguments], env={**os.environ, **settings}, check=True)
+    subprocess.run([os.environ["PROGRAM"], *arguments], env=environment, check=True)
     print(f"the {attempt} run took {time.monotonic() - started:.1f} s for {len(listings['/cases'])} complaints")
 
 assert os.stat("table.csv").st_mode & 0o777 == 0o644

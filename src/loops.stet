@@ -93,11 +93,11 @@ fn way_back(
 ) -> Route? {
   column = crossing(grid, home, start).column
   line_count = grid.height + grid.width
-  var visits = List<Visit?>.filled(line_count, none), queue = Heap<(Cost, Line)>()
+  var visits = List<Visit?>.filled(line_count, none), queue = Heap<(Cost, Bool, Line)>()
   visits[start] = Visit { cost: Cost {}, previous: home }
-  queue.push((Cost {}, start), (a, b) => a < b)
+  queue.push((Cost {}, false, start), (a, b) => a < b)
 
-  while queue.pop((a, b) => a < b) is some((cost, line)) {
+  while queue.pop((a, b) => a < b) is some((cost, _, line)) {
     if limit is some(too_much) and cost >= too_much { return none }
     if visits[home]?.cost == cost { return Route { lines: retraced(visits, home), cost } }
     if visits[line]?.cost != cost { continue }  // A cheaper way to this line was found since.
@@ -112,7 +112,11 @@ fn way_back(
       new_cost = if is_hidden[cell.row][cell.column] { cost } else { cost.plus_hiding(cell, grid) }
       if visits[next] is some(known) and known.cost <= new_cost { continue }
       visits[next] = Visit { cost: new_cost, previous: line }
-      queue.push((new_cost, next), (a, b) => a < b)
+
+      // Most loops cost nothing, so ties are common. A line that crosses home could close the loop
+      // at once, and if it waited for all that don't, each search would read the whole table.
+      is_parallel_to_home = (next < grid.height) == (home < grid.height)
+      queue.push((new_cost, is_parallel_to_home, next), (a, b) => a < b)
     }
   }
 

@@ -70,8 +70,8 @@ Proved:
 - **The cases.** Complaints that were merged by the cutoff are one case, in the quarter of the first of them, with the survivor's region and reason. Its decision is the latest decision or reversal on any of them at or before the cutoff. One that was heard on appeal by then is never counted as undecided. The join refuses records only for the mismatches in NOTES.md, and always for those.
 - **The table.** Read back as CSV, it has only its labels and its figures. Each figure is either the word `hidden`, or the number of cases that have its labels, and then that number isn't small. Every case has a row and a column.
 - **The explanation.** It has one line for each hidden cell, with its labels, its true count and the reason, and no other lines but its titles.
-- **The options.** The quarter, the cutoff and the threshold that were read from the command line are the ones used, and each text goes to the file that was named for it.
-- **The files.** The table's text is only saved after the explanation has been, and nothing else is saved as a file that others can read.
+- **The options.** The quarter, the cutoff and the threshold that were read from the command line are the ones used, the cutoff isn't before the quarter's end, and each text goes to the file that was named for it.
+- **The files.** The table's text is only saved after the explanation has been, and nothing else is saved as a file that others can read. Saving only succeeds once each file has been written, or found with the right contents. The explanation is only removed if it turned out to be in the table's place, and then no table is saved.
 
 Checked on every run, by checks that are proved to be enough. If one failed, the command would stop with exit code 101 and save nothing:
 - No row or column has exactly one hidden cell.

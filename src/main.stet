@@ -82,6 +82,8 @@ fn make_report(servers: Servers, covered: Period, threshold: Threshold) -> Repor
 }
 
 fn run(options: Options) {
+  claim if succeeds { outputs.save returned _ }
+
   covered = Period.of(options.quarter, options.cutoff.moment())
     else fail Failure { stage: :starting, message: "--cutoff is before the end of the quarter" }
   servers = Servers.from_env() catch e { fail Failure { stage: :starting, message: "{e}" } }

@@ -30,6 +30,20 @@ pub fn save(report: Report, table_file: Path, explanation_file: Path) {
     file == explanation_file and io.is_within(table_file, explanation_file) returned false
   }
 
+  // A run only succeeds once both files are there.
+  claim if succeeds {
+    save_explanation(explanation_file, report.explanation) returned _
+      and (io.save_new(table_file, report.public_table.bytes, _) returned _
+        or confirm_saved(table_file, report.public_table) returned _)
+  }
+
+  // The explanation is only removed from the table's place, and no table is saved without it.
+  claim before io.remove(file, _) {
+    file == explanation_file and io.is_same_file(table_file, explanation_file) returned true
+  }
+
+  claim if io.remove called { fails and io.save_new never called }
+
   // Only a regular file is read, since a pipe or a device may never end.
   claim before io.read(file, _) {
     any io.stat(path) returned found { path == file and found?.kind == :file }

@@ -35,6 +35,7 @@ pub fn Quarter.has(self, moment: Moment) -> Bool { @start() <= moment < @end() }
 
 // Whatever happened at the cutoff or before it counts.
 pub type Period { pub readonly quarter: Quarter, pub readonly cutoff: Moment }
+  claim @cutoff >= @quarter.end()
 
 // Returns none if the quarter isn't over by the cutoff, since part of it would be left out.
 pub fn Period.of(quarter: Quarter, cutoff: Moment) -> Period? {

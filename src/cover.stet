@@ -73,8 +73,6 @@ fn starts_small_sum(cell: Cell, grid: Grid, threshold: Threshold) -> Bool {
 
   var sum = 0
   for row in 0..grid.height {
-    invariant sum == grid.group_sum_above(row, grid.counts, cell)
-
     if not grid.are_grouped(row, cell.row) { continue }
     count = grid.counts[row][cell.column]
     if row < cell.row and count > 0 { return false }

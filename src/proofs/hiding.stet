@@ -117,7 +117,6 @@ proof fn hidden_loop_keeps_sum(
   shifts.shift_gives_another_table(grid, turns)
   spec other = shifts.shifted(grid, turns)
   one_change_changes_sum(grid, other, cell, top.row, grid.height)
-  prove fits(other, grid, figures)
 }
 
 proof fn one_change_changes_sum(

@@ -26,7 +26,7 @@ why.csv has the true counts, and only its owner can read it:
     2026-Q4,2027-01-07T00:00:00Z,spam,dismissed,North,1,fewer than 5 cases
     2026-Q4,2027-01-07T00:00:00Z,spam,dismissed,South,5,protects the small count at spam / dismissed / North
 
-A file with other contents is never replaced, and it's safe to repeat a run that was interrupted. The exit code is 1 if a listing is unavailable, incomplete or inconsistent, 2 for a wrong option or setting, and 3 if a file couldn't be saved. Three million complaints take about 13 seconds and 1.6 GB of memory.
+A file with other contents is never replaced, and it's safe to repeat a run that was interrupted. The exit code is 1 if a listing is unavailable, incomplete or inconsistent, 2 for a wrong option or setting, and 3 if a file couldn't be saved. Three million complaints take about 13 seconds and 1.6 GB of memory. Hiding takes longer the more cells there are: a few seconds for 3,000 regions and 40 reasons, and half a minute for 1,000 regions and 300 reasons.
 
 ## Which reader is kept out
 
@@ -71,7 +71,7 @@ Proved:
 - **The table.** Read back as CSV, it has only its labels and its figures. Each figure is either the word `hidden`, or the number of cases that have its labels, and then that number isn't small. Every case has a row and a column.
 - **The explanation.** It has one line for each hidden cell, with its labels, its true count and the reason, and no other lines but its titles.
 - **The options.** The quarter, the cutoff and the threshold that were read from the command line are the ones used, the cutoff isn't before the quarter's end, and each text goes to the file that was named for it.
-- **The files.** The table's text is only saved after the explanation has been, and nothing else is saved as a file that others can read. Saving only succeeds once each file has been written, or found with the right contents. The explanation is only removed if it turned out to be in the table's place, and then no table is saved.
+- **The files.** The table's text is only saved after the explanation has been, and nothing else is saved as a file that others can read, on a disk that keeps permissions. Saving only succeeds once each file has been written, or found with the right contents. The explanation is only removed if it turned out to be in the table's place, and then no table is saved.
 
 Checked on every run, by checks that are proved to be enough. If one failed, the command would stop with exit code 101 and save nothing:
 - No row or column has exactly one hidden cell.
@@ -81,9 +81,9 @@ Checked on every run, by checks that are proved to be enough. If one failed, the
 
 Only tested:
 - That the search always finds a loop, so that those checks pass. On tables of 30 by 30, and one of 120 by 250 from the built program, a second reader also tries to solve for the hidden counts.
-- That the loop is the cheapest, against brute force on tables of 2 by 3.
+- That the loop is the cheapest, against brute force on tables of 2 by 3. For a loop that has to change a reason's sum, there's just one example.
 - Where a quarter begins and ends, reading the command line, and how the quarter and the cutoff are spelled in the files.
 - Asking for each page, reading its JSON, and that a whole listing is accepted with the records that were sent. Each server is tried with a listing that's old, and with each page damaged or changed.
 - That only the labels with a case appear, that the reasons are in order, that no two columns or rows have one name, and that a label can't run as a formula.
-- That a file is never replaced, and that two names for one file are refused.
+- That a file is never replaced, and that two names for one file are refused, even on a disk that ignores case.
 - What's left after network faults, kills, power cuts and two runs at once, in simulation.

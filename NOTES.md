@@ -1,18 +1,7 @@
 # Notes
 
 ## Open questions
-SPEC.md is a short brief, so each of these is a guess that the owner should confirm.
-
-- **Is it enough to stop subtraction?** SPEC.md asks for no more, so that's all that is done. A reader who knows how the neighbors are chosen can sometimes work out the exact hidden counts, and README.md has such a table. That was so for 8 of 985 random tables of 3 by 4 with one hidden loop. Stopping that reader would take another way of choosing, which would probably hide more.
-- **Which small sums have to stay hidden?** Each cell, and each reason's count in one region or in all. Other sums, such as one region's dismissals for two reasons together, can sometimes be worked out. Hiding those too would hide more cells.
-- **What do the two servers send?** No API is given, so README.md defines one.
-- **Where does the decision go in a table of regions and reasons?** Each reason has a row for each decision (upheld, dismissed, undecided), and each region has a column.
-- **Which decision stands when merged complaints disagree?** The latest on any of them, whether it's a moderator's decision or a reversal on appeal. An affirmation changes nothing, so a decision that was affirmed still loses to a later one on another of the complaints. Moderators mustn't dismiss a complaint just to mark it as a duplicate.
-- **Which quarter, region and reason does a merged case have?** The quarter of its first complaint, so that a later quarter doesn't count it again, and the region and reason of the complaint that the others were merged into.
-- **What is very small?** From 1 to 4, unless `--threshold` says otherwise. A zero is shown.
-- **May a quarter be published twice?** Each table is protected by itself. Two tables of one quarter, with different cutoffs or thresholds or from different versions of the command, can give each other away. The command won't replace a table, but it can't know of one that was saved elsewhere.
-- **Should a bad record from another quarter stop this one?** It does, even a blank region from years ago, until the server mends it. The alternative is to check only the records that this quarter's cases touch.
-- **Are `North` and `north` one region?** No, and nor are two encodings of `Québec`, so each gets a column. The alternative is to match labels as people would.
+None. The owner has settled the earlier ones, and they're among the rules below.
 
 ## Rules that must always hold
 1. Merged complaints count as one case, under the decision standing at the cutoff.
@@ -21,16 +10,32 @@ SPEC.md is a short brief, so each of these is a guess that the owner should conf
 4. Every published number is the true count.
 5. Nothing is published if either server's listing is incomplete.
 6. A table is never published without its private explanation, and nothing private ends up in the table's file.
+7. With subtotals, no sum across the regions, the decisions or the reasons, counted with its total, has exactly one hidden figure. For each hidden figure, another table of whole numbers fits all that's published at once, has no hidden count of zero, and differs in that figure.
+8. With subtotals, these totals stay shown. A plain cell is one reason, one decision and one region.
+   - The quarter's total, unless it's small or no plain cell is above 1.
+   - The three decisions' totals, if none is small, and each that isn't zero has a plain cell above 1.
+   - The whole total column, if nothing in it is small, and each row of plain cells is all zeros or has one above 1.
 
 ## Other rules
+- Hiding only has to keep out a reader who adds and subtracts. One who knows how the neighbors are chosen can sometimes work out the hidden counts.
+- The small counts that have to stay hidden are each figure, and each reason's count in one region or in all. Other sums, such as one region's dismissals for two reasons together, can sometimes be worked out.
+- A quarter is published once, with subtotals or without. Two tables of it, with different options or from different versions of the command, can give each other away. The command won't replace a table, but it can't know of one that was saved elsewhere.
+- The two servers send what README.md defines.
+- Each reason has a row for each decision (upheld, dismissed, undecided), and each region has a column.
+- With `--subtotals`, each reason's three rows are followed by `REASON,all`, and `total,upheld`, `total,dismissed` and `total,undecided` come before `total,all`. Their figures are hidden and explained like the others.
+- When merged complaints disagree, the latest ruling on any of them stands, whether it's a moderator's decision or a reversal on appeal. An affirmation changes nothing, so a decision that was affirmed still loses to a later one on another of the complaints. Moderators mustn't dismiss a complaint just to mark it as a duplicate.
+- A merged case has the quarter of its first complaint, and the region and reason of the complaint that the others were merged into.
 - Quarters are in UTC. The cutoff can't come before the quarter's end, and what happened at the cutoff itself counts. Anything finer than a microsecond is dropped from a time.
 - Of two rulings at the same moment, an appeal wins over a moderator's, and then a dismissal wins.
 - Nothing is published if, by the cutoff, a merge or an appeal names an unlisted complaint or merges form a circle, in any quarter. Nor is it if one of this quarter's cases has an appeal, with any outcome, from before a moderator had decided it.
-- A record with an unknown field, or a blank region or reason, is refused.
-- Only the regions and reasons that have a case in the quarter appear. They're matched and sorted by their exact bytes.
+- A record with an unknown field, or a blank region or reason, is refused. One from any quarter stops the run, until the server mends it.
+- Only the regions and reasons that have a case in the quarter appear. They're matched and sorted by the exact bytes that were sent, so `North` and `north` each get a column, and so do two encodings of `Québec`.
 - A region that's named like another column, such as `total`, is written as `total (region)` in both files. One whose name already ends in ` (region)` gets another.
-- The threshold is at least 3.
-- For each small cell in turn, the neighbors are chosen to hide the fewest totals, then the fewest cells, then the fewest cases. Where a reason's count in a column is small, its top cell that isn't zero takes a neighbor from outside the reason's rows, and the explanation names that cell. The table as a whole may hide more than the least that's possible.
+- With subtotals, a reason named `total` is written as `total (reason)` in both files, and one whose name already ends in ` (reason)` gets another.
+- A very small count is from 1 to 4, unless `--threshold` says otherwise. The threshold is at least 3. A zero is shown.
+- Without subtotals, for each small cell in turn, the neighbors are chosen to hide the fewest totals, then the fewest cells, then the fewest cases. Where a reason's count in a column is small, its top cell that isn't zero takes a neighbor from outside the reason's rows, and the explanation names that cell. The table as a whole may hide more than the least that's possible.
+- With subtotals, what matters most to keep shown is the quarter's total, then the decisions' totals, the reasons' totals, the rest of the total column, the regions' totals, the other subtotals, and last the plain cells. Any number of later ones are hidden to spare an earlier one. The table may hide more than the least that's possible.
+- With subtotals, a quarter with 250 regions and 40 reasons takes under a minute, however many of its counts are small.
 - A page is tried up to four times, for 60 seconds each, and may be up to 1 GiB. It's tried again after a lost or late response, or a 429, 502, 503 or 504, but not after a 500, nor once a server has been failing often for 10 to 20 seconds.
 - Both files begin with a byte-order mark. A label that a spreadsheet would run as a formula gets a `'` before it.
 - `--public` and `--private` can't lead to one file, by any spelling or link. On any disk, they're refused if the last names in which they differ only differ in case. Neither can be a pipe, a device or a folder.

@@ -1,7 +1,7 @@
 // Finds the cells that have to be hidden along with a small one. shifts.stet says what a loop is,
 // and why hiding one is enough.
 import ./grid { Cell, Grid }
-import ./shifts { Turn, is_loop, is_on, leaves_group }
+import ./shifts { Change, Turn, is_loop, is_on, leaves_group }
 
 // A row or a column. The rows are numbered first, and then the columns.
 type Line = Size
@@ -10,8 +10,11 @@ type Line = Size
 data Cost { totals: Int = 0, cells: Int = 0, cases: Int = 0 }
 Cost is Ordered
 
-// Part or all of a loop, as the lines that it follows, last first.
-data Route { lines: List<Line>, cost: Cost }
+// The size of a table, with its totals.
+pub data Plane { height: Size, width: Size }
+
+// A loop, and what it costs.
+pub data Route<C> { turns: List<Turn>, cost: C }
 
 // Returns the cheapest loop through a cell that isn't zero. There's always one, since a case could
 // be added to a cell, to its two totals and to the grand total. With `hides_sum`, the loop has no
@@ -26,21 +29,23 @@ pub fn cheapest_through(
   claim is_loop(result, grid) and is_on(cell, result)
   claim if hides_sum { leaves_group(cell, result, grid) }
 
-  is_barred = List.filled_by(grid.height, row => {
-    row == cell.row or (hides_sum and grid.are_grouped(row, cell.row))
-  })
+  is_barred = List.filled_by(grid.height, row => hides_sum and grid.are_grouped(row, cell.row))
+  plane = Plane { height: grid.height, width: grid.width }
+  var best: Route<Cost>? = none
+  for is_from_row in [true, false] {
+    change = plane.change_at(cell, is_from_row)
+    if not can_shift(grid.count(cell), change) { continue }
+    found = plane.cheapest_loop(Turn { cell, change }, Cost {}, limit: best?.cost, (cost, turn) => {
+      next = turn.cell
+      if next.column == cell.column and is_barred[next.row] { return none }
+      if not can_shift(grid.count(next), turn.change) { return none }
+      if is_hidden[next.row][next.column] { cost } else { cost.plus_hiding(next, grid) }
+    })
 
-  (row, column) = (cell.row, grid.height + cell.column)
-  var best: Route? = none
-  for (from, to) in [(row, column), (column, row)] {
-    if not can_turn(grid, from, to) { continue }
-    if way_back(grid, is_hidden, is_barred, from, to, limit: best?.cost) is some(route) {
-      best = route
-    }
+    if found is not none { best = found }
   }
 
-  lines = best?.lines else panic("every cell that isn't zero is on a loop")
-  turns = List.filled_by(lines.size, at => turn(grid, lines[(at + 1) % lines.size], lines[at]))
+  turns = best?.turns else panic("every cell that isn't zero is on a loop")
 
   // The search isn't proved, so its answer is checked.
   if not (is_loop(turns, grid) and is_on(cell, turns)) { panic("the search finds a true loop") }
@@ -51,24 +56,9 @@ pub fn cheapest_through(
   turns
 }
 
-fn crossing(grid: Grid, one: Line, other: Line) -> Cell {
-  Cell { row: min(one, other), column: max(one, other) - grid.height }
-}
-
-// Turning from a row into a column raises the cell where they cross, and the opposite turn lowers
-// it. For the total of a row or a column it's the other way around, since that's on the other side
-// of the sum. The grand total is on the other side twice.
-fn turn(grid: Grid, from: Line, to: Line) -> Turn {
-  cell = crossing(grid, from, to)
-  is_margin = (cell.row == grid.height - 1) != (cell.column == grid.width - 1)
-  is_raised = (from < grid.height) != is_margin
-  Turn { cell, change: if is_raised { 1 } else { -1 } }
-}
-
-fn can_turn(grid: Grid, from: Line, to: Line) -> Bool {
-  Turn { cell, change } = turn(grid, from, to)
-  grid.count(cell) >= if change == 1 { 1 } else { 2 }
-}
+// A reader knows that a zero is never hidden, so a count can't be shifted from zero or to zero. The
+// search is slower if this is two tests.
+pub fn can_shift(count: Int, change: Int) -> Bool { min(count, count + change) > 0 }
 
 fn Cost.plus_hiding(self, cell: Cell, grid: Grid) -> Cost {
   Cost {
@@ -78,44 +68,53 @@ fn Cost.plus_hiding(self, cell: Cell, grid: Grid) -> Cost {
   }
 }
 
-data Visit { cost: Cost, previous: Line }
+// Turning from a row into a column raises the cell where they cross, and the opposite turn lowers
+// it. For the total of a row or a column it's the other way around, since that's on the other side
+// of the sum. The grand total is on the other side twice.
+fn Plane.change_at(self, cell: Cell, is_from_row: Bool) -> Change {
+  is_margin = (cell.row == @height - 1) != (cell.column == @width - 1)
+  if is_from_row != is_margin { 1 } else { -1 }
+}
 
-// Closes a loop whose first turn is from `home` into `start`, by Dijkstra's algorithm. Returns none
-// if there's no way back that costs less than the limit. `is_barred` says which cells of the first
-// turn's column it can't use.
-fn way_back(
-  grid: Grid,
-  is_hidden: [List<Bool>],
-  is_barred: [Bool],
-  home: Line,
-  start: Line,
-  limit: Cost?,
-) -> Route? {
-  column = crossing(grid, home, start).column
-  line_count = grid.height + grid.width
-  var visits = List<Visit?>.filled(line_count, none), queue = Heap<(Cost, Bool, Line)>()
-  visits[start] = Visit { cost: Cost {}, previous: home }
-  queue.push((Cost {}, false, start), (a, b) => a < b)
+fn Plane.turn(self, from: Line, to: Line) -> Turn {
+  cell = Cell { row: min(from, to), column: max(from, to) - @height }
+  Turn { cell, change: @change_at(cell, from < @height) }
+}
+
+data Visit<C> { cost: C, previous: Line }
+
+// Closes a loop whose first turn has cost `spent`, by Dijkstra's algorithm. Returns none if there's
+// no way back that costs less than the limit. `add_turn` adds a turn to the cost so far, or returns
+// none if that turn can't be made.
+pub fn Plane.cheapest_loop<C: Ordered + Equal + Plain>(
+  self,
+  first: Turn,
+  spent: C,
+  limit: C?,
+  add_turn: fn(C, Turn) -> C?,
+) -> Route<C>? {
+  (row, column) = (first.cell.row, @height + first.cell.column)
+  (home, start) = if @turn(row, column) == first { (row, column) } else { (column, row) }
+  line_count = @height + @width
+  var visits = List<Visit<C>?>.filled(line_count, none), queue = Heap<(C, Bool, Line)>()
+  visits[start] = Visit { cost: spent, previous: home }
+  queue.push((spent, false, start), (a, b) => a < b)
 
   while queue.pop((a, b) => a < b) is some((cost, _, line)) {
     if limit is some(too_much) and cost >= too_much { return none }
-    if visits[home]?.cost == cost { return Route { lines: retraced(visits, home), cost } }
+    if visits[home]?.cost == cost { return Route { turns: @retraced(visits, home), cost } }
     if visits[line]?.cost != cost { continue }  // A cheaper way to this line was found since.
 
-    (first, end) = if line < grid.height { (grid.height, line_count) } else { (0, grid.height) }
-    for next in first..end {
-      cell = crossing(grid, line, next)
-      if (cell.column == column and is_barred[cell.row]) or not can_turn(grid, line, next) {
-        continue
-      }
-
-      new_cost = if is_hidden[cell.row][cell.column] { cost } else { cost.plus_hiding(cell, grid) }
+    (from, end) = if line < @height { (@height, line_count) } else { (0, @height) }
+    for next in from..end {
+      if line == start and next == home { continue }  // That would only undo the first turn.
+      new_cost = add_turn(cost, @turn(line, next)) else continue
       if visits[next] is some(known) and known.cost <= new_cost { continue }
       visits[next] = Visit { cost: new_cost, previous: line }
 
       // Most loops cost nothing, so ties are common. A line that crosses home could close the loop
       // at once, and if it waited for all that don't, each search would read the whole table.
-      is_parallel_to_home = (next < grid.height) == (home < grid.height)
+      is_parallel_to_home = (next < @height) == (home < @height)
       queue.push((new_cost, is_parallel_to_home, next), (a, b) => a < b)
     }
   }
@@ -123,11 +122,13 @@ fn way_back(
   none
 }
 
-fn retraced(visits: [Visit?], home: Line) -> List<Line> {
-  var lines = List<Line>(), line = home
+// Returns the loop's turns, last first.
+fn Plane.retraced<C>(self, visits: [Visit<C>?], home: Line) -> List<Turn> {
+  var turns = List<Turn>(), line = home
   loop {
-    lines.push(line)
-    line = visits[line]?.previous else panic("a route only has lines that were visited")
-    if line == home { return lines }
+    previous = visits[line]?.previous else panic("a route only has lines that were visited")
+    turns.push(@turn(previous, line))
+    line = previous
+    if line == home { return turns }
   }
 }

@@ -3,7 +3,6 @@ part report_rules
 
 import time
 import ./cases { Case }
-import ./grid { Cell }
 import ./hiding { Figure, Threshold, Why }
 import ./period { Period }
 import ./records { Label }
@@ -14,7 +13,7 @@ pub type Report { pub readonly public_table: Text, pub readonly explanation: Tex
 
 pub fn Report.of(counted: [Case], covered: Period, threshold: Threshold) -> Report {
   spec counts = Tally.of(counted)
-  spec chosen = hiding.hide(counts.grid, threshold)
+  spec chosen = figures_of(counts, threshold)
 
   // The table's text has just the labels and the figures, each in its place.
   claim any rows: List<List<Text>> {
@@ -30,11 +29,16 @@ pub fn Report.of(counted: [Case], covered: Period, threshold: Threshold) -> Repo
   }
 
   tally = Tally.of(counted)
-  figures = hiding.hide(tally.grid, threshold)
+  figures = figures_of(tally, threshold)
   table_rows = public_table(covered, tally.headings, tally.regions, figures)
   explanation_rows = explanation(covered, tally, figures, threshold)
   prove shows_only_safe_counts(table_rows, counted, tally, threshold)
   Report { public_table: sheet.text_of(table_rows), explanation: sheet.text_of(explanation_rows) }
+}
+
+fn figures_of(tally: Tally, threshold: Threshold) -> List<List<Figure>> {
+  :without_subtotals(grid) = tally.counts else panic("no report has subtotals yet")
+  hiding.hide(grid, threshold)
 }
 
 // This isn't given the tally, so that it has no hidden count to leak.
@@ -99,7 +103,7 @@ fn explanation(
       :hidden(why) = figure else continue
       entry = heading(covered, tally.headings, row) + [
         region_name(tally, column),
-        "{tally.grid.count(Cell { row, column })}",
+        "{tally.rows()[row][column]}",
         explained(why, tally, threshold),
       ]
       prove explains(entry, row, column, why, covered, tally, threshold)
@@ -129,7 +133,7 @@ fn heading(covered: Period, headings: [Heading], row: Size) -> List<Text> {
 
 fn row_names(headings: [Heading], row: Size) -> (Str, Str) {
   if row == headings.size { return ("total", "all") }
-  (headings[row].reason, headings[row].decision.name)
+  (headings[row].reason else "total", headings[row].decision?.name else "all")
 }
 
 fn region_name(tally: Tally, column: Size) -> Text {

@@ -100,9 +100,9 @@ pub spec fn explains(
   entry.size == 7
     and has_heading(entry, covered, tally.headings, row)
     and entry[4] == region_at(tally.regions, column)
-    and 0 <= row < tally.grid.height
-    and 0 <= column < tally.grid.width
-    and entry[5] == signed_decimal(tally.grid.counts[row][column])
+    and 0 <= row < tally.rows().size
+    and 0 <= column < tally.rows()[row].size
+    and entry[5] == signed_decimal(tally.rows()[row][column])
     and entry[6] == match why {
       :small => "fewer than " + signed_decimal(threshold) + " cases"
       :protects(small) => "protects the small count at "
@@ -123,11 +123,11 @@ pub spec fn has_heading(cells: [Text], covered: Period, headings: [Heading], row
 }
 
 pub spec fn reason_at(headings: [Heading], row: Int) -> [u8] {
-  if headings.get(row) is some(found) { found.reason } else { "total" }
+  if headings.get(row)?.reason is some(reason) { reason } else { "total" }
 }
 
 pub spec fn decision_at(headings: [Heading], row: Int) -> [u8] {
-  if headings.get(row) is some(found) { found.decision.name } else { "all" }
+  if headings.get(row)?.decision is some(decision) { decision.name } else { "all" }
 }
 
 pub spec fn region_at(regions: [Label], column: Int) -> [u8] {

@@ -1,31 +1,35 @@
 // Tabulates cases, with a row for each reason and decision, and a column for each region.
 import ./cases { Case, Decision }
-import ./grid { Cell, Grid }
+import ./cube { Cube, layers }
+import ./grid { Cell, Grid, has_shape }
 import ./records { Label }
 
-pub data Heading { reason: Label, decision: Decision }
+// A row of subtotals has no reason or no decision, and counts the cases with any.
+pub data Heading { reason: Label?, decision: Decision? }
 
-// The grid's last row and column are its totals, which aren't in `headings` or `regions`.
-pub data Tally { headings: List<Heading>, regions: List<Label>, grid: Grid }
+pub type Counts = without_subtotals(Grid) | with_subtotals(Cube)
 
-pub fn Tally.of(counted: [Case]) -> Tally {
+// The last row and column of the counts are the totals, which aren't in `headings` or `regions`.
+pub data Tally { headings: List<Heading>, regions: List<Label>, counts: Counts }
+
+pub fn Tally.of(counted: [Case], has_subtotals: Bool = false) -> Tally {
   claim result.is_of(counted)
   claim result.regions.is_sorted()
+  claim result.has_subtotals() == has_subtotals
 
   // The rows of one reason are a group.
-  claim every row in 0..=result.headings.size {
-    every other in 0..=result.headings.size {
-      result.grid.are_grouped(row, other)
-        == (result.headings.get(row)?.reason == result.headings.get(other)?.reason)
+  claim if result.counts is :without_subtotals(grid) {
+    every row in 0..=result.headings.size {
+      every other in 0..=result.headings.size {
+        grid.are_grouped(row, other)
+          == (result.headings.get(row)?.reason == result.headings.get(other)?.reason)
+      }
     }
   }
 
   regions = in_order(counted.map(case => case.region))
   reasons = in_order(counted.map(case => case.reason))
-  headings = headings_for(reasons)
-  numbers = positions(reasons)
-  groups =
-    headings.map(heading => numbers.get(heading.reason) else panic("every reason has a number"))
+  headings = if has_subtotals { headings_with_subtotals(reasons) } else { headings_for(reasons) }
   rows = positions(headings)
   columns = positions(regions)
   cells = counted.map(case => Cell {
@@ -41,21 +45,35 @@ pub fn Tally.of(counted: [Case]) -> Tally {
       and regions[cells[at].column] == case.region
   }
 
-  tally = Tally { headings, regions, grid: Grid.of(groups, regions.size, cells) }
+  counts: Counts = if has_subtotals {
+    :with_subtotals(Cube.of(reasons.size, regions.size, cells))
+  } else {
+    groups: List<Size> = List.filled_by(headings.size, row => row / Decision.all.size)
+    :without_subtotals(Grid.of(groups, regions.size, cells))
+  }
+
+  tally = Tally { headings, regions, counts }
   prove every row in 0..=tally.headings.size {
     every column in 0..=tally.regions.size {
-      tally.grid.counts[row][column]
-        == counted.count(case => tally.is_counted_at(case, row, column))
+      tally.rows()[row][column] == counted.count(case => tally.is_counted_at(case, row, column))
     }
   }
 
   tally
 }
 
+pub fn Tally.has_subtotals(self) -> Bool { @counts is :with_subtotals(_) }
+
+pub fn Tally.rows(self) -> [List<Size>] {
+  match @counts {
+    :without_subtotals(grid) => grid.counts
+    :with_subtotals(cube) => cube.counts
+  }
+}
+
 // True if every case has a row and a column, and each cell counts the cases that have its labels.
 pub spec fn Tally.is_of(self, counted: [Case]) -> Bool {
-  @grid.height == @headings.size + 1
-    and @grid.width == @regions.size + 1
+  has_shape(@rows(), @headings.size + 1, @regions.size + 1)
     and @headings.all_distinct(each => each)
     and @regions.all_distinct(each => each)
     and every case in counted {
@@ -64,14 +82,15 @@ pub spec fn Tally.is_of(self, counted: [Case]) -> Bool {
     }
     and every row in 0..=@headings.size {
       every column in 0..=@regions.size {
-        @grid.counts[row][column] == counted.count(case => @is_counted_at(case, row, column))
+        @rows()[row][column] == counted.count(case => @is_counted_at(case, row, column))
       }
     }
 }
 
 pub spec fn Tally.is_counted_at(self, case: Case, row: Int, column: Int) -> Bool {
   (if @headings.get(row) is some(heading) {
-    heading.reason == case.reason and heading.decision == case.decision
+    (heading.reason is none or heading.reason == case.reason)
+      and (heading.decision is none or heading.decision == case.decision)
   }) and (if @regions.get(column) is some(region) { region == case.region })
 }
 
@@ -82,6 +101,15 @@ fn headings_for(reasons: [Label]) -> List<Heading> {
   List.filled_by(reasons.size * each_has, row => Heading {
     reason: reasons[row / each_has],
     decision: Decision.all[row % each_has],
+  })
+}
+
+fn headings_with_subtotals(reasons: [Label]) -> List<Heading> {
+  claim if reasons.all_distinct(each => each) { result.all_distinct(each => each) }
+
+  List.filled_by(layers * (reasons.size + 1) - 1, row => Heading {
+    reason: reasons.get(row / layers),
+    decision: Decision.all.get(row % layers),
   })
 }
 

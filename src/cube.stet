@@ -1,0 +1,77 @@
+// The counts of a table with subtotals, which adds up across the reasons, the decisions and the
+// regions. It's laid out as it's published. Each reason has four rows, of which the last is for all
+// decisions. The last four rows are for all reasons, and the last column is for all regions.
+import ./grid { Cell, has_shape }
+
+// A layer has one row of each reason's four. Three are for a decision, and the last is their sum.
+pub const layers = 4
+pub const all_decisions = 3
+
+// `reasons` and `regions` don't include the totals.
+pub type Cube {
+  pub readonly reasons: Size,
+  pub readonly regions: Size,
+  pub readonly counts: List<List<Size>>,
+}
+  claim has_shape(@counts, layers * (@reasons + 1), @regions + 1)
+
+// Counts the cases, given the plain cell of each.
+pub fn Cube.of(reasons: Size, regions: Size, cases: [Cell]) -> Cube {
+  claim result.reasons == reasons and result.regions == regions
+  claim every row in 0..layers * (reasons + 1) {
+    every column in 0..=regions {
+      result.counts[row][column] == cases.count(case => result.includes(Cell { row, column }, case))
+    }
+  }
+
+  var cube = Cube {
+    reasons,
+    regions,
+    counts: List.filled(layers * (reasons + 1), List<Size>.filled(regions + 1, 0)),
+  }
+
+  for case in cases {
+    for figure in cube.figures_with(case) { cube.counts[figure.row][figure.column] += 1 }
+  }
+
+  cube
+}
+
+pub fn Cube.height(self) -> Size { @counts.size }
+
+pub fn Cube.width(self) -> Size { @regions + 1 }
+
+pub fn Cube.has(self, cell: Cell) -> Bool { cell.row < @height() and cell.column < @width() }
+
+pub fn Cube.count(self, cell: Cell) -> Size { @counts[cell.row][cell.column] }
+
+pub fn Cube.is_plain(self, cell: Cell) -> Bool {
+  cell.row / layers < @reasons and cell.row % layers != all_decisions and cell.column < @regions
+}
+
+// True if a case in this plain cell is counted in this figure.
+pub fn Cube.includes(self, figure: Cell, plain: Cell) -> Bool {
+  (figure.row / layers == plain.row / layers or figure.row / layers == @reasons)
+    and (figure.row % layers == plain.row % layers or figure.row % layers == all_decisions)
+    and (figure.column == plain.column or figure.column == @regions)
+}
+
+// Returns a plain cell and its seven totals.
+pub fn Cube.figures_with(self, plain: Cell) -> [Cell; 8] {
+  require @is_plain(plain)
+
+  (own, total) = (plain.row - plain.row % layers, layers * @reasons)
+  (layer, column) = (plain.row % layers, plain.column)
+  [
+    Cell { row: own + layer, column },
+    Cell { row: own + layer, column: @regions },
+    Cell { row: own + all_decisions, column },
+    Cell { row: own + all_decisions, column: @regions },
+    Cell { row: total + layer, column },
+    Cell { row: total + layer, column: @regions },
+    Cell { row: total + all_decisions, column },
+    Cell { row: total + all_decisions, column: @regions },
+  ]
+}
+
+expect Cube.of(0, 0, []).counts == [[0], [0], [0], [0]]

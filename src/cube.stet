@@ -75,3 +75,31 @@ pub fn Cube.figures_with(self, plain: Cell) -> [Cell; 8] {
 }
 
 expect Cube.of(0, 0, []).counts == [[0], [0], [0], [0]]
+
+// The kinds of figure, starting with the one that matters most to keep shown.
+pub type Rank =
+  | quarter_total
+  | decision_total
+  | reason_total
+  | row_total
+  | region_total
+  | subtotal
+  | plain
+
+pub fn Cube.rank(self, cell: Cell) -> Rank {
+  rank_of(
+    cell.row / layers == @reasons,
+    cell.row % layers == all_decisions,
+    cell.column == @regions,
+  )
+}
+
+table rank_of(has_all_reasons: Bool, has_all_decisions: Bool, has_all_regions: Bool) -> Rank {
+  true  | true  | true  => :quarter_total
+  true  | false | true  => :decision_total
+  false | true  | true  => :reason_total
+  false | false | true  => :row_total
+  true  | true  | false => :region_total
+  false | false | false => :plain
+  _     | _     | false => :subtotal
+}

@@ -97,6 +97,7 @@ pub fn Plane.cheapest_loop<C: Ordered + Equal + Plain>(
   (home, start) = if @turn(row, column) == first { (row, column) } else { (column, row) }
   line_count = @height + @width
   var visits = List<Visit<C>?>.filled(line_count, none), queue = Heap<(C, Bool, Line)>()
+  var is_settled = List.filled(line_count, false)  // No cheaper way to these lines can be found.
   visits[start] = Visit { cost: spent, previous: home }
   queue.push((spent, false, start), (a, b) => a < b)
 
@@ -105,12 +106,15 @@ pub fn Plane.cheapest_loop<C: Ordered + Equal + Plain>(
     if visits[home]?.cost == cost { return Route { turns: @retraced(visits, home), cost } }
     if visits[line]?.cost != cost { continue }  // A cheaper way to this line was found since.
 
+    is_settled[line] = true
     (from, end) = if line < @height { (@height, line_count) } else { (0, @height) }
     for next in from..end {
+      if is_settled[next] { continue }
       if line == start and next == home { continue }  // That would only undo the first turn.
       new_cost = add_turn(cost, @turn(line, next)) else continue
       if visits[next] is some(known) and known.cost <= new_cost { continue }
       visits[next] = Visit { cost: new_cost, previous: line }
+      is_settled[next] = new_cost == cost
 
       // Most loops cost nothing, so ties are common. A line that crosses home could close the loop
       // at once, and if it waited for all that don't, each search would read the whole table.

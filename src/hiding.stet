@@ -60,7 +60,7 @@ pub fn hide(grid: Grid, threshold: Threshold) -> List<List<Figure>> {
 
 pub fn is_small(count: Size, threshold: Threshold) -> Bool { 0 < count < threshold }
 
-fn figure_for(count: Size, threshold: Threshold, protected: Cell?) -> Figure {
+pub fn figure_for(count: Size, threshold: Threshold, protected: Cell?) -> Figure {
   if is_small(count, threshold) { return :hidden(:small) }
   if protected is some(cell) { :hidden(:protects(cell)) } else { :shown(count) }
 }

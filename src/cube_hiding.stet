@@ -6,6 +6,7 @@ import ./cube { Cube, layers }
 import ./cube_search
 import ./grid { Cell, has_shape }
 import ./hiding { Figure, Threshold, figure_for, is_small }
+import ./promises
 
 // Returns a figure for every cell of the cube, including the totals.
 pub fn hide(cube: Cube, threshold: Threshold) -> List<List<Figure>> {
@@ -21,6 +22,7 @@ pub fn hide(cube: Cube, threshold: Threshold) -> List<List<Figure>> {
   }
 
   claim has_no_lone_hidden_figure(result, cube)
+  claim promises.are_kept(result, cube, threshold)
 
   // No hidden count follows from all the published figures together, since another one would fit.
   // A zero is never hidden, and a count that isn't small only to protect the one that it names.
@@ -40,6 +42,7 @@ pub fn hide(cube: Cube, threshold: Threshold) -> List<List<Figure>> {
   // The search isn't proved, so its answer is checked.
   if not cover.is_sound(cube, threshold, figures) { panic("each hidden figure has a true shift") }
   if not has_no_lone_hidden_figure(figures, cube) { panic("no shift changes just one of a sum") }
+  if not promises.are_kept(figures, cube, threshold) { panic("the search spares those totals") }
   figures
 }
 

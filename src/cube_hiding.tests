@@ -1,3 +1,4 @@
+import random
 import ./cubes { cube_of, with_subtotals }
 
 // Draws a small figure as s, and one that's hidden to protect another as p.
@@ -122,4 +123,88 @@ test "a shift is refused if it changes a shown total, empties a cell or moves a 
     figures,
   )
   expect not is_hidden_shift([Move { cell: Cell { row: 3, column: 0 }, change: 0 }], cube, figures)
+}
+
+// ## The totals that stay shown
+
+test "a 2 among 1s is lowered, so that the quarter's total can be shown" {
+  expect drawn([[2, 0, 0], [0, 1, 0], [0, 0, 1], [0, 0, 0], [0, 0, 0], [1, 0, 0]])[11] == "s s s 5"
+}
+
+// hide panics if it would break a promise, or if any of its other checks fails.
+test "the search passes its checks on every table of two reasons and one region, up to 3" {
+  for table_number in 0..4.pow(6) {
+    counts = List.filled_by(6, row => List.filled(1, table_number / 4.pow(row) % 4))
+    expect promises.are_kept(hide(cube_of(counts), 3), cube_of(counts), 3)
+  }
+}
+
+// ## Larger tables
+
+const prime = 1_000_003
+
+// Takes multiples of the known sums away from this one, each so that its first unknown drops out.
+fn reduced(take sum: List<Int>, known: [List<Int>]) -> List<Int> {
+  for pivot in known {
+    lead = pivot.find_where(factor => factor != 0) else continue
+    times = sum[lead]
+    if times == 0 { continue }
+    for at, edit factor in sum { factor = (factor * pivot[lead] - times * pivot[at]) % prime }
+  }
+
+  sum
+}
+
+// Returns the hidden figures that follow from all the shown ones together, by Gaussian elimination.
+// It knows nothing of shifts.
+fn solved_by_subtraction(cube: Cube, figures: [List<Figure>]) -> List<Cell> {
+  var hidden = List<Cell>(), shown = List<Cell>()
+  for row, line in figures {
+    for column, figure in line {
+      edit cells = if figure is :hidden(_) { hidden } else { shown }
+      cells.push(Cell { row, column })
+    }
+  }
+
+  unknowns = hidden.filter(cell => cube.is_plain(cell))
+  var known = List<List<Int>>()
+  for cell in shown { known.push(reduced(factors(cell, unknowns, cube), known)) }
+  hidden.filter(cell => reduced(factors(cell, unknowns, cube), known).all(factor => factor == 0))
+}
+
+fn factors(figure: Cell, unknowns: [Cell], cube: Cube) -> List<Int> {
+  unknowns.map(plain => if cube.includes(figure, plain) { 1 } else { 0 })
+}
+
+test "subtraction does find a cell between two hidden blocks" {
+  cube = cube_of(List.filled(12, List.filled(4, 9)))
+  reasons = ["xxx..", "xx...", "..xx.", "..xx."].map(line => "{line} ..... ..... {line}")
+  figures = hidden_as(reasons.join(" ") + " .....".repeat(4), cube)
+  expect solved_by_subtraction(cube, figures)
+    == [Cell { row: 0, column: 2 }, Cell { row: 3, column: 2 }]
+}
+
+type Side = Size where 1 <= it <= 7
+type RealThreshold = Int where 3 <= it <= 12
+
+// Each decision has its own mix of zeros, 1s and larger counts. Tables that are nearly all zeros
+// and 1s have the fewest shifts, and come closest to breaking the promises.
+test "the promises are kept, and no hidden count follows by subtraction" (
+  seed: Int,
+  reasons: Side,
+  regions: Side,
+  threshold: RealThreshold,
+) {
+  var rng = random.new(seed)
+  mixes = List.filled_by(3, _ => ([0, 30, 70, 90][rng.below(4)], [0, 5, 30, 90][rng.below(4)]))
+  largest = [2, 4, 40][rng.below(3)]
+  cube = cube_of(List.filled_by(3 * reasons, row => List.filled_by(regions, _ => {
+    (zeros, larger) = mixes[row % 3]
+    if rng.below(100) < zeros { return 0 }
+    if rng.below(100) < larger { 2 + rng.below(largest - 1) } else { 1 }
+  })))
+
+  figures = hide(cube, threshold)
+  expect promises.are_kept(figures, cube, threshold)
+  expect solved_by_subtraction(cube, figures) == []
 }

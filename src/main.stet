@@ -1,4 +1,4 @@
-// figures QUARTER --cutoff TIME --public FILE --private FILE [--threshold N]
+// figures QUARTER --cutoff TIME --public FILE --private FILE [--threshold N] [--subtotals]
 //
 // MODERATION_URL and APPEALS_URL say where the two servers are, and MODERATION_TOKEN and
 // APPEALS_TOKEN are their tokens.
@@ -30,15 +30,17 @@ claim before cases.join(complaints, appeals, covered) {
     }
 }
 
-// The report is made of those cases, with the threshold that was asked for.
-claim before Report.of(counted, covered, threshold) {
+// The report is made of those cases, with the threshold and the rows that were asked for.
+claim before Report.of(counted, covered, threshold, has_subtotals) {
   (any cases.join(_, _, period) returned joined { period == covered and joined == counted })
-    and any cli.read<Options>(_, _, _, _, _) returned options { threshold == options.threshold }
+    and any cli.read<Options>(_, _, _, _, _) returned options {
+      threshold == options.threshold and has_subtotals == options.subtotals
+    }
 }
 
 // That report is what's saved, and its two files aren't swapped.
 claim before outputs.save(report, table_file, explanation_file) {
-  (any Report.of(_, _, _) returned made { made == report })
+  (any Report.of(_, _, _, _) returned made { made == report })
     and any cli.read<Options>(_, _, _, _, _) returned options {
       table_file == options.public.path() and explanation_file == options.private.path()
     }
@@ -53,6 +55,7 @@ data Options {
   public: cli.File,          // save the table here
   private: cli.File,         // save the explanation of each hidden cell here
   threshold: Threshold = 5,  // hide counts that are below this
+  subtotals: Bool,           // add totals for each reason and each decision
 } where public.text() != private.text(), "--public and --private need separate files"
 
 Options is cli.Cli { quarter as "QUARTER", cutoff as "--cutoff TIME" }
@@ -65,7 +68,12 @@ table Stage | exit_code: u8 {
   saving    | 3
 }
 
-fn make_report(servers: Servers, covered: Period, threshold: Threshold) -> Report {
+fn make_report(
+  servers: Servers,
+  covered: Period,
+  threshold: Threshold,
+  has_subtotals: Bool,
+) -> Report {
   complaints = servers.list_complaints(covered.cutoff) catch e {
     fail Failure { stage: :reading, message: "can't use the moderation server's listing: {e}" }
   }
@@ -78,7 +86,7 @@ fn make_report(servers: Servers, covered: Period, threshold: Threshold) -> Repor
     fail Failure { stage: :reading, message: "the records don't fit together: {e}" }
   }
 
-  Report.of(counted, covered, threshold)
+  Report.of(counted, covered, threshold, has_subtotals)
 }
 
 fn run(options: Options) {
@@ -87,7 +95,7 @@ fn run(options: Options) {
   covered = Period.of(options.quarter, options.cutoff.moment())
     else fail Failure { stage: :starting, message: "--cutoff is before the end of the quarter" }
   servers = Servers.from_env() catch e { fail Failure { stage: :starting, message: "{e}" } }
-  report = make_report(servers, covered, options.threshold)
+  report = make_report(servers, covered, options.threshold, options.subtotals)
   outputs.save(report, options.public.path(), options.private.path()) catch e {
     fail Failure { stage: :saving, message: "{e}" }
   }

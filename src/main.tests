@@ -172,6 +172,38 @@ test "it joins every page of both servers" {
   })
 }
 
+test "--subtotals adds totals by reason and by decision, and explains those that it hides" {
+  with_servers(() => {
+    expect run_command(each("{command} --subtotals", "--subtotals {command}"))
+      == scenarios.CommandResult {}
+    expect read_file("table.csv") == """
+      \u{feff}quarter,cutoff,reason,decision,North,South,total
+      2026-Q4,2027-01-07T00:00:00Z,spam,upheld,hidden,hidden,10
+      2026-Q4,2027-01-07T00:00:00Z,spam,dismissed,hidden,hidden,6
+      2026-Q4,2027-01-07T00:00:00Z,spam,undecided,0,0,0
+      2026-Q4,2027-01-07T00:00:00Z,spam,all,6,10,16
+      2026-Q4,2027-01-07T00:00:00Z,total,upheld,hidden,hidden,10
+      2026-Q4,2027-01-07T00:00:00Z,total,dismissed,hidden,hidden,6
+      2026-Q4,2027-01-07T00:00:00Z,total,undecided,0,0,0
+      2026-Q4,2027-01-07T00:00:00Z,total,all,6,10,16
+
+      """
+    why = "protects the small count at total / dismissed / North"
+    expect read_file("why.csv") == """
+      \u{feff}quarter,cutoff,reason,decision,region,count,why hidden
+      2026-Q4,2027-01-07T00:00:00Z,spam,upheld,North,5,{why}
+      2026-Q4,2027-01-07T00:00:00Z,spam,upheld,South,5,{why}
+      2026-Q4,2027-01-07T00:00:00Z,spam,dismissed,North,1,fewer than 5 cases
+      2026-Q4,2027-01-07T00:00:00Z,spam,dismissed,South,5,{why}
+      2026-Q4,2027-01-07T00:00:00Z,total,upheld,North,5,{why}
+      2026-Q4,2027-01-07T00:00:00Z,total,upheld,South,5,{why}
+      2026-Q4,2027-01-07T00:00:00Z,total,dismissed,North,1,fewer than 5 cases
+      2026-Q4,2027-01-07T00:00:00Z,total,dismissed,South,5,{why}
+
+      """
+  })
+}
+
 test "a higher threshold hides more" {
   with_servers(() => {
     expect run_command("{command} --threshold 7").exit_code == 0
@@ -314,8 +346,16 @@ test "a file with other contents is never replaced, and then nothing else is sav
   })
 }
 
+test "a table without subtotals isn't replaced by one with them" {
+  with_servers(() => {
+    expect run_command(command).exit_code == 0
+    expect run_command("{command} --subtotals").exit_code == 3
+    expect_published()
+  })
+}
+
 test "two runs at once never mix one's table with the other's explanation" {
-  second = each(command, command + " --threshold 7")
+  second = each(command, command + " --threshold 7", command + " --subtotals")
   with_servers(() => check_concurrent(command, second))
 }
 
@@ -389,4 +429,16 @@ test "a wrong quarter, cutoff or threshold is refused" {
 
 test "a missing setting is named" {
   scenarios.run(main, autostart: false, () => expect_refused(command, 2, "MODERATION_URL"))
+}
+
+test "--subtotals takes no value, and the same mistakes are refused with it" {
+  (wrong, message) = each(
+    ("{command} --subtotals", "MODERATION_URL"),
+    ("--subtotals {command}", "MODERATION_URL"),
+    ("{command} --subtotals yes", "arguments"),
+    ("{command} --subtotals --threshold 2", "--threshold"),
+    (command.replace("2027-01-07T00:00:00Z", "2026-12-31T23:59:59Z") + " --subtotals", "quarter"),
+    ("2026-Q4 --cutoff 2027-01-07T00:00:00Z --subtotals --public table.csv", "--private"),
+  )
+  scenarios.run(main, autostart: false, () => expect_refused(wrong, 2, message))
 }

@@ -3,6 +3,7 @@ part report_rules
 
 import time
 import ./cases { Case }
+import ./cube_hiding
 import ./hiding { Figure, Threshold, Why }
 import ./period { Period }
 import ./records { Label }
@@ -11,14 +12,19 @@ import ./tally { Heading, Tally }
 
 pub type Report { pub readonly public_table: Text, pub readonly explanation: Text }
 
-pub fn Report.of(counted: [Case], covered: Period, threshold: Threshold) -> Report {
-  spec counts = Tally.of(counted)
+pub fn Report.of(
+  counted: [Case],
+  covered: Period,
+  threshold: Threshold,
+  has_subtotals: Bool,
+) -> Report {
+  spec counts = Tally.of(counted, has_subtotals)
   spec chosen = figures_of(counts, threshold)
 
   // The table's text has just the labels and the figures, each in its place.
   claim any rows: List<List<Text>> {
     sheet.reads_as(result.public_table, rows)
-      and is_table(rows, covered, counts.headings, counts.regions, chosen)
+      and is_table(rows, covered, counts.headings, counts.regions, chosen, has_subtotals)
       and shows_only_safe_counts(rows, counted, counts, threshold)
   }
 
@@ -28,17 +34,19 @@ pub fn Report.of(counted: [Case], covered: Period, threshold: Threshold) -> Repo
       and is_explanation(rows, covered, counts, chosen, threshold)
   }
 
-  tally = Tally.of(counted)
+  tally = Tally.of(counted, has_subtotals)
   figures = figures_of(tally, threshold)
-  table_rows = public_table(covered, tally.headings, tally.regions, figures)
+  table_rows = public_table(covered, tally.headings, tally.regions, figures, has_subtotals)
   explanation_rows = explanation(covered, tally, figures, threshold)
   prove shows_only_safe_counts(table_rows, counted, tally, threshold)
   Report { public_table: sheet.text_of(table_rows), explanation: sheet.text_of(explanation_rows) }
 }
 
 fn figures_of(tally: Tally, threshold: Threshold) -> List<List<Figure>> {
-  :without_subtotals(grid) = tally.counts else panic("no report has subtotals yet")
-  hiding.hide(grid, threshold)
+  match tally.counts {
+    :without_subtotals(grid) => hiding.hide(grid, threshold)
+    :with_subtotals(cube) => cube_hiding.hide(cube, threshold)
+  }
 }
 
 // This isn't given the tally, so that it has no hidden count to leak.
@@ -47,16 +55,19 @@ fn public_table(
   headings: [Heading],
   regions: [Label],
   figures: [List<Figure>],
+  has_subtotals: Bool,
 ) -> List<List<Text>> {
-  claim is_table(result, covered, headings, regions, figures)
+  claim is_table(result, covered, headings, regions, figures, has_subtotals)
   claim every row in result { row.size > 0 }
 
   var rows: List<List<Text>> = [titles() + regions.map(region => region_title(region)) + ["total"]]
   for row, line in figures {
-    invariant is_table(rows, covered, headings, regions, figures[..row])
+    invariant is_table(rows, covered, headings, regions, figures[..row], has_subtotals)
     invariant every each in rows { each.size > 0 }
 
-    rows.push(heading(covered, headings, row) + line.map(figure => public_text(figure)))
+    rows.push(
+      heading(covered, headings, row, has_subtotals) + line.map(figure => public_text(figure))
+    )
   }
 
   rows
@@ -101,7 +112,7 @@ fn explanation(
       invariant explains_row(rows, row, line[..column], covered, tally, threshold)
 
       :hidden(why) = figure else continue
-      entry = heading(covered, tally.headings, row) + [
+      entry = heading(covered, tally.headings, row, tally.has_subtotals()) + [
         region_name(tally, column),
         "{tally.rows()[row][column]}",
         explained(why, tally, threshold),
@@ -118,7 +129,7 @@ fn explained(why: Why, tally: Tally, threshold: Threshold) -> Text {
   match why {
     :small => "fewer than {threshold} cases"
     :protects(cell) => {
-      (reason, decision) = row_names(tally.headings, cell.row)
+      (reason, decision) = row_names(tally.headings, cell.row, tally.has_subtotals())
       "protects the small count at {reason} / {decision} / {region_name(tally, cell.column)}"
     }
   }
@@ -126,14 +137,22 @@ fn explained(why: Why, tally: Tally, threshold: Threshold) -> Text {
 
 fn titles() -> List<Text> { ["quarter", "cutoff", "reason", "decision"] }
 
-fn heading(covered: Period, headings: [Heading], row: Size) -> List<Text> {
-  (reason, decision) = row_names(headings, row)
+fn heading(covered: Period, headings: [Heading], row: Size, has_subtotals: Bool) -> List<Text> {
+  (reason, decision) = row_names(headings, row, has_subtotals)
   ["{covered.quarter}", "{time.Timestamp.of(covered.cutoff)}", "{reason}", "{decision}"]
 }
 
-fn row_names(headings: [Heading], row: Size) -> (Str, Str) {
+fn row_names(headings: [Heading], row: Size, has_subtotals: Bool) -> (Text, Str) {
   if row == headings.size { return ("total", "all") }
-  (headings[row].reason else "total", headings[row].decision?.name else "all")
+  decision = headings[row].decision?.name else "all"
+  reason = headings[row].reason else return ("total", decision)
+  (if has_subtotals { reason_title(reason) } else { "{reason}" }, decision)
+}
+
+// With subtotals, a reason named total would have the same rows as the totals, so it's marked as a
+// region is.
+fn reason_title(reason: Str) -> Text {
+  if reason == "total" or reason.ends_with(" (reason)") { "{reason} (reason)" } else { "{reason}" }
 }
 
 fn region_name(tally: Tally, column: Size) -> Text {

@@ -2,14 +2,19 @@ import csv
 import ./cases { Decision }
 import ./period { Quarter }
 
-fn report_of(groups: [(Str, Decision, Str, Int)]) -> Report {
+fn report_of(groups: [(Str, Decision, Str, Int)], has_subtotals: Bool = false) -> Report {
   var counted = List<Case>()
   for (reason, decision, region, count) in groups {
     counted.grow_by(count, Case { region, reason, decision })
   }
 
   quarter = Quarter { year: 2026, number: 4 }
-  Report.of(counted, Period.of(quarter, quarter.end()) else panic("the quarter is over"), 5)
+  Report.of(
+    counted,
+    Period.of(quarter, quarter.end()) else panic("the quarter is over"),
+    5,
+    has_subtotals,
+  )
 }
 
 fn spam(
@@ -76,7 +81,7 @@ test "a region named total can be told from the totals" {
   expect csv.rows(report.explanation, ',')[1..3].map(line => line[4]) == ["North", "total (region)"]
 }
 
-const awkward: [Str; 10] = [
+const awkward: [Str; 12] = [
   "quarter",
   "cutoff",
   "reason",
@@ -85,15 +90,19 @@ const awkward: [Str; 10] = [
   "all",
   "total (region)",
   "total (region) (region)",
+  "total (reason)",
+  "total (reason) (reason)",
   "=a",
   "'=a",
 ]
 
-type Pick = Size where it < 10
+type Pick = Size where it < 12
 
 test "every column, row and hidden cell has a name of its own" (picks: List<(Pick, Pick)>) {
+  has_subtotals = each(false, true)
   report = report_of(
-    picks.map(((reason, region)) => (awkward[reason], Decision.upheld, awkward[region], 1))
+    picks.map(((reason, region)) => (awkward[reason], Decision.upheld, awkward[region], 1)),
+    has_subtotals,
   )
   lines = csv.rows(report.public_table, ',')
   expect Set.of(lines[0]).size == lines[0].size
@@ -142,4 +151,139 @@ test "nor can a rare reason's three cases in all" {
     ("abuse", :upheld, "South", 40),
   ])
   expect by_subtraction(report, "fraud", 2) is none
+}
+
+// ## With subtotals
+
+// Returns a file's lines, without the titles, the quarter and the cutoff.
+fn lines_of(file: Str) -> List<Text> { csv.rows(file, ',')[1..].map(line => line[2..].join(",")) }
+
+// Returns each row's name and its figure in the total column.
+fn total_column(report: Report) -> List<Text> {
+  csv.rows(report.public_table, ',')[1..].map(line => "{line[2]},{line[3]},{line[line.size - 1]}")
+}
+
+test "a block of eight plain cells hides a small one, and no total is hidden" {
+  var groups = List<(Str, Decision, Str, Int)>()
+  for reason in ["fake", "spam"] {
+    for decision in [Decision.upheld, Decision.dismissed] {
+      for region in ["North", "South"] { groups.push((reason, decision, region, 10)) }
+    }
+  }
+
+  groups[0].3 = 2
+  expect lines_of(report_of(groups, has_subtotals: true).public_table) == [
+    "fake,upheld,hidden,hidden,12",
+    "fake,dismissed,hidden,hidden,20",
+    "fake,undecided,0,0,0",
+    "fake,all,12,20,32",
+    "spam,upheld,hidden,hidden,20",
+    "spam,dismissed,hidden,hidden,20",
+    "spam,undecided,0,0,0",
+    "spam,all,20,20,40",
+    "total,upheld,12,20,32",
+    "total,dismissed,20,20,40",
+    "total,undecided,0,0,0",
+    "total,all,32,40,72",
+  ]
+}
+
+test "one rare case doesn't hide the quarter's total or the decisions'" {
+  report = report_of(
+    [
+      ("spam", :upheld, "North", 50),
+      ("spam", :upheld, "South", 50),
+      ("spam", :dismissed, "North", 50),
+      ("spam", :dismissed, "South", 50),
+      ("threat", :upheld, "West", 1),
+    ],
+    has_subtotals: true,
+  )
+  expect total_column(report) == [
+    "spam,upheld,hidden",
+    "spam,dismissed,100",
+    "spam,undecided,0",
+    "spam,all,hidden",
+    "threat,upheld,hidden",
+    "threat,dismissed,0",
+    "threat,undecided,0",
+    "threat,all,hidden",
+    "total,upheld,101",
+    "total,dismissed,100",
+    "total,undecided,0",
+    "total,all,201",
+  ]
+}
+
+test "a decision's small total takes just one other with it" {
+  report = report_of(
+    [
+      ("spam", :upheld, "North", 20),
+      ("spam", :upheld, "South", 20),
+      ("spam", :dismissed, "North", 10),
+      ("spam", :dismissed, "South", 10),
+      ("spam", :undecided, "North", 2),
+    ],
+    has_subtotals: true,
+  )
+  lines = lines_of(report.public_table)
+  expect lines.has("spam,all,32,30,62") and lines.has("total,all,32,30,62")
+  expect total_column(report)[4..7]
+    == ["total,upheld,40", "total,dismissed,hidden", "total,undecided,hidden"]
+}
+
+test "five regions with one case each hide even the quarter's total" {
+  groups = ["A", "B", "C", "D", "E"].map(region => ("spam", Decision.upheld, region, 1))
+  (hidden, zeros) = (",hidden".repeat(6), ",0".repeat(6))
+  expect lines_of(report_of(groups, has_subtotals: true).public_table)
+    == ["spam", "total"].flat_map(reason => [
+      "{reason},upheld{hidden}",
+      "{reason},dismissed{zeros}",
+      "{reason},undecided{zeros}",
+      "{reason},all{hidden}",
+    ])
+}
+
+test "a reason named total can be told from the totals" {
+  report = report_of([("total", :upheld, "North", 9)], has_subtotals: true)
+  expect lines_of(report.explanation) == []
+  expect lines_of(report.public_table) == ["total (reason)", "total"].flat_map(reason => [
+    "{reason},upheld,9,9",
+    "{reason},dismissed,0,0",
+    "{reason},undecided,0,0",
+    "{reason},all,9,9",
+  ])
+}
+
+test "a reason is marked in both files, only with subtotals, and is sorted by the name that was sent" {
+  groups: List<(Str, Decision, Str, Int)> = [
+    ("total (reason)", :upheld, "North", 9),
+    ("total !", :dismissed, "North", 20),
+    ("total", :upheld, "North", 2),
+  ]
+  (has_subtotals, names) = each(
+    (true, ["total (reason)", "total !", "total (reason) (reason)", "total"]),
+    (false, ["total", "total !", "total (reason)", "total"]),
+  )
+  report = report_of(groups, has_subtotals)
+  var reasons = csv.rows(report.public_table, ',')[1..].map(line => line[2])
+  reasons.dedup()
+  expect reasons == names.map(name => "{name}")
+  expect lines_of(report.explanation).has(
+    "{names[2]},upheld,North,9,protects the small count at {names[0]} / "
+      + if has_subtotals { "all / total" } else { "upheld / North" }
+  )
+}
+
+test "a quarter with no cases has four totals of zero" {
+  expect lines_of(report_of([], has_subtotals: true).public_table)
+    == ["total,upheld,0", "total,dismissed,0", "total,undecided,0", "total,all,0"]
+}
+
+test "the order of the cases makes no difference" (picks: List<(Pick, Decision, Pick)>) {
+  groups = picks.map(((reason, decision, region)) => {
+    (awkward[reason % 3], decision, awkward[region % 4], 1 + region / 4)
+  })
+
+  expect report_of(groups, has_subtotals: true) == report_of(groups.reversed(), has_subtotals: true)
 }

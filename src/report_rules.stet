@@ -9,6 +9,7 @@ pub spec fn is_table(
   headings: [Heading],
   regions: [Label],
   figures: [List<Figure>],
+  has_subtotals: Bool,
 ) -> Bool {
   rows.size == 1 + figures.size
     and rows[0].size == regions.size + 5
@@ -16,7 +17,7 @@ pub spec fn is_table(
     and every column in 0..=regions.size { rows[0][4 + column] == region_at(regions, column) }
     and every row, line in figures {
       rows[1 + row].size == 4 + line.size
-        and has_heading(rows[1 + row], covered, headings, row)
+        and has_heading(rows[1 + row], covered, headings, row, has_subtotals)
         and every column, figure in line {
           match figure {
             :shown(count) => rows[1 + row][4 + column] == signed_decimal(count)
@@ -98,7 +99,7 @@ pub spec fn explains(
 ) -> Bool {
   opaque
   entry.size == 7
-    and has_heading(entry, covered, tally.headings, row)
+    and has_heading(entry, covered, tally.headings, row, tally.has_subtotals())
     and entry[4] == region_at(tally.regions, column)
     and 0 <= row < tally.rows().size
     and 0 <= column < tally.rows()[row].size
@@ -106,7 +107,7 @@ pub spec fn explains(
     and entry[6] == match why {
       :small => "fewer than " + signed_decimal(threshold) + " cases"
       :protects(small) => "protects the small count at "
-        + reason_at(tally.headings, small.row)
+        + reason_at(tally.headings, small.row, tally.has_subtotals())
         + " / "
         + decision_at(tally.headings, small.row)
         + " / "
@@ -114,16 +115,24 @@ pub spec fn explains(
     }
 }
 
-pub spec fn has_heading(cells: [Text], covered: Period, headings: [Heading], row: Int) -> Bool {
+pub spec fn has_heading(
+  cells: [Text],
+  covered: Period,
+  headings: [Heading],
+  row: Int,
+  has_subtotals: Bool,
+) -> Bool {
   cells.size >= 4
     and cells[0] == "{covered.quarter}"
     and cells[1] == "{time.Timestamp.of(covered.cutoff)}"
-    and cells[2] == reason_at(headings, row)
+    and cells[2] == reason_at(headings, row, has_subtotals)
     and cells[3] == decision_at(headings, row)
 }
 
-pub spec fn reason_at(headings: [Heading], row: Int) -> [u8] {
-  if headings.get(row)?.reason is some(reason) { reason } else { "total" }
+pub spec fn reason_at(headings: [Heading], row: Int, has_subtotals: Bool) -> [u8] {
+  reason = headings.get(row)?.reason else return "total"
+  is_marked = has_subtotals and (reason == "total" or reason.ends_with(" (reason)"))
+  if is_marked { reason + " (reason)" } else { reason }
 }
 
 pub spec fn decision_at(headings: [Heading], row: Int) -> [u8] {

@@ -24,17 +24,41 @@ pub fn Cube.of(reasons: Size, regions: Size, cases: [Cell]) -> Cube {
     }
   }
 
-  var cube = Cube {
-    reasons,
-    regions,
-    counts: List.filled(layers * (reasons + 1), List<Size>.filled(regions + 1, 0)),
+  height = layers * (reasons + 1)
+  var counts = List.filled(height, List<Size>.filled(regions + 1, 0))
+  empty = Cube { reasons, regions, counts }
+  for done, case in cases {
+    invariant has_shape(counts, height, regions + 1)
+    invariant every row in 0..height {
+      every column in 0..=regions {
+        counts[row][column]
+          == cases[..done].count(earlier => empty.includes(Cell { row, column }, earlier))
+      }
+    }
+
+    add_one_to_each(empty.figures_with(case), edit counts)
   }
 
-  for case in cases {
-    for figure in cube.figures_with(case) { cube.counts[figure.row][figure.column] += 1 }
-  }
+  Cube { reasons, regions, counts }
+}
 
-  cube
+fn add_one_to_each(cells: [Cell], edit counts: [List<Size>]) {
+  claim is_raised(counts, old counts, cells)
+
+  for done, cell in cells {
+    invariant is_raised(counts, old counts, cells[..done])
+
+    counts[cell.row][cell.column] += 1
+  }
+}
+
+spec fn is_raised(now: [List<Int>], before: [List<Int>], cells: [Cell]) -> Bool {
+  now.size == before.size and every row in 0..before.size {
+    now[row].size == before[row].size and every column in 0..before[row].size {
+      now[row][column]
+        == before[row][column] + cells.count(cell => cell.row == row and cell.column == column)
+    }
+  }
 }
 
 pub fn Cube.height(self) -> Size { @counts.size }
@@ -46,6 +70,8 @@ pub fn Cube.has(self, cell: Cell) -> Bool { cell.row < @height() and cell.column
 pub fn Cube.count(self, cell: Cell) -> Size { @counts[cell.row][cell.column] }
 
 pub fn Cube.is_plain(self, cell: Cell) -> Bool {
+  claim result == (@has(cell) and @rank(cell) == :plain)
+
   cell.row / layers < @reasons and cell.row % layers != all_decisions and cell.column < @regions
 }
 
@@ -59,6 +85,12 @@ pub fn Cube.includes(self, figure: Cell, plain: Cell) -> Bool {
 // Returns a plain cell and its seven totals.
 pub fn Cube.figures_with(self, plain: Cell) -> [Cell; 8] {
   require @is_plain(plain)
+  claim every row in 0..@height() {
+    every column in 0..@width() {
+      result.count(cell => cell.row == row and cell.column == column)
+        == if @includes(Cell { row, column }, plain) { 1 } else { 0 }
+    }
+  }
 
   (own, total) = (plain.row - plain.row % layers, layers * @reasons)
   (layer, column) = (plain.row % layers, plain.column)

@@ -2,6 +2,8 @@
 //
 // Each small count gets a shift of cases that changes it, and all that the shift changes is hidden.
 // A reader then can't tell the shifted table from the true one.
+part proofs/cube_hiding
+
 import ./cube { Cube, layers }
 import ./cube_search
 import ./grid { Cell, has_shape }
@@ -43,6 +45,7 @@ pub fn hide(cube: Cube, threshold: Threshold) -> List<List<Figure>> {
   if not cover.is_sound(cube, threshold, figures) { panic("each hidden figure has a true shift") }
   if not has_no_lone_hidden_figure(figures, cube) { panic("no shift changes just one of a sum") }
   if not promises.are_kept(figures, cube, threshold) { panic("the search spares those totals") }
+  proof cover_keeps_secrets(cover, cube, threshold, figures)
   figures
 }
 

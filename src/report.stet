@@ -43,6 +43,10 @@ pub fn Report.of(
 }
 
 fn figures_of(tally: Tally, threshold: Threshold) -> List<List<Figure>> {
+  // Report.of's claims name this function, so this ties them to the rules for hiding.
+  claim if tally.counts is :without_subtotals(grid) { result == hiding.hide(grid, threshold) }
+  claim if tally.counts is :with_subtotals(cube) { result == cube_hiding.hide(cube, threshold) }
+
   match tally.counts {
     :without_subtotals(grid) => hiding.hide(grid, threshold)
     :with_subtotals(cube) => cube_hiding.hide(cube, threshold)

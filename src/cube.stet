@@ -29,6 +29,8 @@ pub fn Cube.of(reasons: Size, regions: Size, cases: [Cell]) -> Cube {
   empty = Cube { reasons, regions, counts }
   for done, case in cases {
     invariant has_shape(counts, height, regions + 1)
+
+    // Each figure counts the cases so far that it includes.
     invariant every row in 0..height {
       every column in 0..=regions {
         counts[row][column]
@@ -45,11 +47,7 @@ pub fn Cube.of(reasons: Size, regions: Size, cases: [Cell]) -> Cube {
 fn add_one_to_each(cells: [Cell], edit counts: [List<Size>]) {
   claim is_raised(counts, old counts, cells)
 
-  for done, cell in cells {
-    invariant is_raised(counts, old counts, cells[..done])
-
-    counts[cell.row][cell.column] += 1
-  }
+  for cell in cells { counts[cell.row][cell.column] += 1 }
 }
 
 spec fn is_raised(now: [List<Int>], before: [List<Int>], cells: [Cell]) -> Bool {

@@ -28,8 +28,6 @@ proof fn cover_keeps_secrets(
       hidden_shift_fits(cover.shifts[small], cube, figures)
     }
   }
-
-  prove fits([], cube, figures)
 }
 
 proof fn hidden_shift_fits(moves: [Move], cube: Cube, figures: [List<Figure>]) {

@@ -27,8 +27,8 @@ test "a later shift uses the neighbors that an earlier one hid" {
 
 // ## A reader who tries to work out the hidden counts
 
-// Tries every table that's within one of the truth in each hidden plain cell, and returns the
-// hidden figures that are the same in all of those that fit what was published.
+// Tries every table that's within three of the truth in each hidden plain cell, nearest first, and
+// returns the hidden figures that are the same in all of those that fit what was published.
 fn given_away(counts: [List<Int>], figures: [List<Figure>]) -> List<Cell> {
   var suspects = List<Cell>()
   for row, line in figures {
@@ -37,32 +37,49 @@ fn given_away(counts: [List<Int>], figures: [List<Figure>]) -> List<Cell> {
     }
   }
 
+  unknowns = suspects
+    .filter(cell => cell.row < figures.size - 4 and cell.row % 4 < 3)
+    .filter(cell => cell.column < counts[0].size)
+    .map(cell => Cell { ..cell, row: cell.row - cell.row / 4 })
   truth = with_subtotals(counts)
-  unknowns = suspects.filter(cell => {
-    cell.row < figures.size - 4 and cell.row % 4 < 3 and cell.column < counts[0].size
-  })
-
-  for attempt in 0..3.pow(unknowns.size) {
-    var changed = copy counts
-    for digit, cell in unknowns {
-      changed[cell.row - cell.row / 4][cell.column] += [0, 1, -1][attempt / 3.pow(digit) % 3]
-    }
-
-    guess = with_subtotals(changed)
-    is_consistent = every row, line in figures {
-      every column, figure in line {
-        if figure is :shown(count) { guess[row][column] == count } else { guess[row][column] > 0 }
-      }
-    }
-
-    if is_consistent {
-      suspects.retain(cell => guess[cell.row][cell.column] == truth[cell.row][cell.column])
-    }
-
-    if suspects.is_empty() { break }
+  for reach in 1..=3 {
+    clear_suspects(counts, unknowns, reach, figures, truth, edit suspects)
   }
 
   suspects
+}
+
+// Tries each count for the first unknown cell, and then for the rest.
+fn clear_suspects(
+  counts: [List<Int>],
+  unknowns: [Cell],
+  reach: Int,
+  figures: [List<Figure>],
+  truth: [List<Int>],
+  edit suspects: List<Cell>,
+) {
+  if suspects.is_empty() { return }
+  var still_open = counts.map(line => line.map(_ => 0))
+  for cell in unknowns { still_open[cell.row][cell.column] = 1 }
+  (guess, open_parts) = (with_subtotals(counts), with_subtotals(still_open))
+  for row, line in figures {
+    for column, figure in line {
+      count = guess[row][column]
+      is_consistent = if figure is :shown(shown) { count == shown } else { count > 0 }
+      if open_parts[row][column] == 0 and not is_consistent { return }
+    }
+  }
+
+  next = unknowns.first() else {
+    suspects.retain(cell => guess[cell.row][cell.column] == truth[cell.row][cell.column])
+    return
+  }
+
+  for change in -reach..=reach {
+    var changed = copy counts
+    changed[next.row][next.column] += change
+    clear_suspects(changed, unknowns[1..], reach, figures, truth, edit suspects)
+  }
 }
 
 // Hides just the figures for which the picture has an x.
@@ -92,6 +109,20 @@ table Amount | count: Int {
 
 test "no hidden count can be worked out" (amounts: [[Amount; 2]; 6]) {
   counts = amounts.map(line => line.map(amount => amount.count))
+  expect given_away(counts, hide(cube_of(counts), 5)) == []
+}
+
+test "a count may have to move by two, so that the totals can be shown" {
+  counts: List<List<Int>> = [[0, 0], [0, 7], [7, 0], [0, 0], [1, 7], [0, 2]]
+  other: List<List<Int>> = [[0, 0], [0, 8], [6, 0], [0, 0], [2, 5], [0, 3]]
+  expect drawn(counts)[8..] == ["0 0 0", "s p 15", "p s 9", "8 16 24"]
+  for row, line in hide(cube_of(counts), 5) {
+    for column, figure in line {
+      expect (figure is :hidden(_))
+        == (with_subtotals(other)[row][column] != with_subtotals(counts)[row][column])
+    }
+  }
+
   expect given_away(counts, hide(cube_of(counts), 5)) == []
 }
 

@@ -28,9 +28,32 @@ why.csv has the true counts, and only its owner can read it:
 
 A file with other contents is never replaced, and it's safe to repeat a run that was interrupted. The exit code is 1 if a listing is unavailable, incomplete or inconsistent, 2 for a wrong option or setting, and 3 if a file couldn't be saved. Three million complaints take about 13 seconds and 1.6 GB of memory. Hiding takes longer the more cells there are: a few seconds for 3,000 regions and 40 reasons, and half a minute for 1,000 regions and 300 reasons.
 
+## Totals by reason and by decision
+
+`--subtotals` adds a row for each reason's total, and one for each decision's. **Publish a quarter once, with subtotals or without.** Each table is only protected by itself, and two of one quarter can give each other away. Quote totals from the table, and never from the private counts.
+
+    quarter,cutoff,reason,decision,North,South,total
+    2026-Q4,2027-01-07T00:00:00Z,spam,upheld,hidden,hidden,10
+    2026-Q4,2027-01-07T00:00:00Z,spam,dismissed,hidden,hidden,6
+    2026-Q4,2027-01-07T00:00:00Z,spam,undecided,0,0,0
+    2026-Q4,2027-01-07T00:00:00Z,spam,all,6,10,16
+    2026-Q4,2027-01-07T00:00:00Z,total,upheld,hidden,hidden,10
+    2026-Q4,2027-01-07T00:00:00Z,total,dismissed,hidden,hidden,6
+    2026-Q4,2027-01-07T00:00:00Z,total,undecided,0,0,0
+    2026-Q4,2027-01-07T00:00:00Z,total,all,6,10,16
+
+The new figures are hidden and explained like the others. A reason named `total` is written as `total (reason)`.
+
+A plain cell is one reason, one decision and one region. Where there's a choice, plain cells are hidden before totals, and NOTES.md has the whole order. These are always shown:
+1. The quarter's total, unless it's small or no plain cell is above 1.
+2. The three decisions' totals, if none is small, and each that isn't zero has a plain cell above 1.
+3. The whole total column, if nothing in it is small, and each row of plain cells is all zeros or has one above 1.
+
+With 250 regions and 40 reasons, hiding usually takes about a second or less. The slowest of 200 awkward tables, which were mostly 1s, took under 20 seconds.
+
 ## Which reader is kept out
 
-Hiding keeps out a reader who has one table, adds and subtracts its numbers, and knows that a hidden count isn't zero. For that reader, every hidden cell has at least two possible counts. So has a small count for a reason with its three decisions added together, in one region or in all. There may be no more than two, such as "1 or 2". Other sums of hidden cells, such as all those in one row, can be worked out even if they're small.
+Hiding keeps out a reader who has one table, adds and subtracts its numbers, and knows that a hidden count isn't zero. For that reader, every hidden cell has at least two possible counts. So has a small count for a reason with its three decisions added together, in one region or in all. With subtotals, that holds for every hidden figure, against all the published ones together. There may be no more than two, such as "1 or 2". Other sums of hidden cells, such as all those in one row, can be worked out even if they're small.
 
 **It doesn't keep out a reader who also knows how the hidden cells are chosen.** The choice depends on the counts, so that reader can try each table that fits, and see which would have had these cells hidden. Sometimes only the true one would:
 
@@ -68,20 +91,30 @@ The proofs start from the options and the pages as they were parsed, and are abo
 Proved:
 - **The listings.** One is only accepted if all its pages are of one snapshot, which reaches the cutoff, and it has as many different records as its total says. No file is saved until both have been accepted.
 - **The cases.** Complaints that were merged by the cutoff are one case, in the quarter of the first of them, with the survivor's region and reason. Its decision is the latest decision or reversal on any of them at or before the cutoff. One that was heard on appeal by then is never counted as undecided. The join refuses records only for the mismatches in NOTES.md, and always for those.
-- **The table.** Read back as CSV, it has only its labels and its figures. Each figure is either the word `hidden`, or the number of cases that have its labels, and then that number isn't small. Every case has a row and a column.
+- **The table.** With subtotals or without, and read back as CSV, it has only its labels and its figures. Each figure is either the word `hidden`, or the number of cases that have its labels, and then that number isn't small. Every case has a row and a column.
 - **The explanation.** It has one line for each hidden cell, with its labels, its true count and the reason, and no other lines but its titles.
-- **The options.** The quarter, the cutoff and the threshold that were read from the command line are the ones used, the cutoff isn't before the quarter's end, and each text goes to the file that was named for it.
+- **The options.** The quarter, the cutoff, the threshold and the choice of subtotals that were read from the command line are the ones used, the cutoff isn't before the quarter's end, and each text goes to the file that was named for it.
 - **The files.** The table's text is only saved after the explanation has been, and nothing else is saved as a file that others can read, on a disk that keeps permissions. Saving only succeeds once each file has been written, or found with the right contents. The explanation is only removed if it turned out to be in the table's place, and then no table is saved.
 
-Checked on every run, by checks that are proved to be enough. If one failed, the command would stop with exit code 101 and save nothing:
+Checked on every run, by checks that are proved to be enough. If one failed, the command would stop with exit code 101 and save nothing.
+
+Without subtotals:
 - No row or column has exactly one hidden cell.
 - Every small cell is on a true loop of hidden cells, around which a case could be shifted without changing any published number. It's proved to follow, for a table of any size, that each hidden cell has another count that fits. That's only about the first reader in [Which reader is kept out](#which-reader-is-kept-out).
 - Where a reason's three rows add up to a small count in some column, one of the loops changes that sum. It's proved to follow that another sum would fit, for the same reader.
 - From the same checks, it's proved that a zero is never hidden, and that a count which isn't small is only hidden if it's on the one loop of the small cell that its explanation names.
 
+With subtotals:
+- Each hidden figure is changed by a shift of cases among the plain cells, which changes nothing that's shown and leaves no hidden figure at zero. It's proved to follow, for a table of any size, that another table of whole numbers fits all that's published and differs in that figure. That's about the same reader.
+- From the same check, it's proved that a zero is never hidden, and that a figure which isn't small is only hidden if one such table differs both in it and in the small count that its explanation names. That doesn't mean that no other choice would hide less.
+- No sum across the regions, the decisions or the reasons has exactly one hidden figure, and the three promises about totals are kept. These two checks test the rules directly. That they say what this page does is only tested.
+
 Only tested:
 - That the search always finds a loop, so that those checks pass. On tables of 30 by 30, and one of 120 by 250 from the built program, a second reader also tries to solve for the hidden counts.
 - That the loop is the cheapest, against brute force on tables of 2 by 3. For a loop that has to change a reason's sum, there's just one example.
+- With subtotals, that the search always passes its checks. A second reader tries nearby tables for 2 reasons and 2 regions, and solves for the hidden counts with up to 7 of each. The built program is run and timed on 250 regions and 40 reasons.
+- With subtotals, that little is hidden, and in the preferred order. There are only examples, and one loose bound on a large quarter.
+- That the rows of subtotals are all there and in order, and that the order of the records makes no difference to them.
 - Where a quarter begins and ends, reading the command line, and how the quarter and the cutoff are spelled in the files.
 - Asking for each page, reading its JSON, and that a whole listing is accepted with the records that were sent. Each server is tried with a listing that's old, and with each page damaged or changed.
 - That only the labels with a case appear, that the reasons are in order, that no two columns or rows have one name, and that a label can't run as a formula.

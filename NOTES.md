@@ -1,7 +1,8 @@
 # Notes
 
 ## Open questions
-None. The owner has settled the earlier ones, and they're among the rules below.
+1. **Is `n/a` right where a percentage could give a hidden count away?** The ticket for `--percent` asks for one in every row, but that clashes with rules 3 and 7. If spam has 40 upheld, 10 dismissed and 2 undecided, the last two are hidden, and `3.8` beside a total of 52 says that the small one is 2. A shown count can give away a hidden total in the same way. So those rules win, as rule 9 says, and such a row has `n/a`.
+2. **Should a very large reason get its percentages anyway?** Among many thousands of cases, rounding could leave a hidden count more than one value. It still gets `n/a`, since a percentage would narrow the count down, and whether one was given would itself depend on the hidden counts.
 
 ## Rules that must always hold
 1. Merged complaints count as one case, under the decision standing at the cutoff.
@@ -15,6 +16,8 @@ None. The owner has settled the earlier ones, and they're among the rules below.
    - The quarter's total, unless it's small or no plain cell is above 1.
    - The three decisions' totals, if none is small, and each that isn't zero has a plain cell above 1.
    - The whole total column, if nothing in it is small, and each row of plain cells is all zeros or has one above 1.
+9. Every percentage that's given is the true one, rounded to the nearest tenth with a half going up. It tells a reader nothing new: it's the same in every table that fits the other columns.
+10. `--percent` changes no figure in the other columns.
 
 ## Other rules
 - Hiding only has to keep out a reader who adds and subtracts. One who knows how the neighbors are chosen can sometimes work out the hidden counts.
@@ -23,6 +26,7 @@ None. The owner has settled the earlier ones, and they're among the rules below.
 - The two servers send what README.md defines.
 - Each reason has a row for each decision (upheld, dismissed, undecided), and each region has a column.
 - With `--subtotals`, each reason's three rows are followed by `REASON,all`, and `total,upheld`, `total,dismissed` and `total,undecided` come before `total,all`. Their figures are hidden and explained like the others.
+- With `--percent`, a row of zero has `0.0`, and a row that plainly has all the cases has `100.0`, even if totals are hidden. That's a row whose decision is `all`, or one whose other two decisions are zero. Any other row has its percentage if its total is shown, and the count that it's a share of is shown or follows by adding and subtracting. The rest have `n/a`, which gets no line in the explanation. So does every row of a quarter with no cases.
 - When merged complaints disagree, the latest ruling on any of them stands, whether it's a moderator's decision or a reversal on appeal. An affirmation changes nothing, so a decision that was affirmed still loses to a later one on another of the complaints. Moderators mustn't dismiss a complaint just to mark it as a duplicate.
 - A merged case has the quarter of its first complaint, and the region and reason of the complaint that the others were merged into.
 - Quarters are in UTC. The cutoff can't come before the quarter's end, and what happened at the cutoff itself counts. Anything finer than a microsecond is dropped from a time.
@@ -30,7 +34,7 @@ None. The owner has settled the earlier ones, and they're among the rules below.
 - Nothing is published if, by the cutoff, a merge or an appeal names an unlisted complaint or merges form a circle, in any quarter. Nor is it if one of this quarter's cases has an appeal, with any outcome, from before a moderator had decided it.
 - A record with an unknown field, or a blank region or reason, is refused. One from any quarter stops the run, until the server mends it.
 - Only the regions and reasons that have a case in the quarter appear. They're matched and sorted by the exact bytes that were sent, so `North` and `north` each get a column, and so do two encodings of `Québec`.
-- A region that's named like another column, such as `total`, is written as `total (region)` in both files. One whose name already ends in ` (region)` gets another.
+- A region that's named like another column, such as `total`, is written as `total (region)` in both files. That goes for `percent` only with `--percent`. One whose name already ends in ` (region)` gets another.
 - With subtotals, a reason named `total` is written as `total (reason)` in both files, and one whose name already ends in ` (reason)` gets another.
 - A very small count is from 1 to 4, unless `--threshold` says otherwise. The threshold is at least 3. A zero is shown.
 - Without subtotals, for each small cell in turn, the neighbors are chosen to hide the fewest totals, then the fewest cells, then the fewest cases. Where a reason's count in a column is small, its top cell that isn't zero takes a neighbor from outside the reason's rows, and the explanation names that cell. The table as a whole may hide more than the least that's possible.

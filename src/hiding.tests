@@ -1,5 +1,6 @@
 import random
 import ./grids { grid_of }
+import ./subtraction { has_solved_sum, solved_by_subtraction }
 
 // Draws a small cell as s, and one that's hidden to protect another as p.
 fn drawn(counts: [List<Int>], threshold: Threshold = 5) -> List<Text> {
@@ -147,39 +148,6 @@ test "a reader who knows how neighbors are chosen can rule out the other tables"
 
 // ## Tables of a real size
 
-// Returns the hidden cells that follow from adding and subtracting rows and columns, by Gaussian
-// elimination. It knows nothing of loops. With such sums, a pivot is always 1 or -1.
-fn solved_by_subtraction(figures: [List<Figure>]) -> List<Cell> {
-  (height, width) = (figures.size, figures[0].size)
-  var unknowns = List<Cell>()
-  for row, line in figures {
-    for column, figure in line {
-      if figure is :hidden(_) { unknowns.push(Cell { row, column }) }
-    }
-  }
-
-  var sums = List.filled(height + width, List.filled(unknowns.size, 0))
-  for at, cell in unknowns {
-    sums[cell.row][at] = if cell.column == width - 1 { -1 } else { 1 }
-    sums[height + cell.column][at] = if cell.row == height - 1 { -1 } else { 1 }
-  }
-
-  for at in 0..sums.size {
-    pivot = copy sums[at]
-    lead = pivot.find_where(factor => factor != 0) else continue
-    expect pivot[lead].abs() == 1
-    for other, edit sum in sums {
-      times = sum[lead] * pivot[lead]
-      if other == at or times == 0 { continue }
-      for unknown, factor in pivot { sum[unknown] -= times * factor }
-    }
-  }
-
-  sums
-    .filter(sum => sum.count(factor => factor != 0) == 1)
-    .filter_map(sum => sum.find_where(factor => factor != 0).map(at => unknowns[at]))
-}
-
 test "subtraction does find a cell between two hidden blocks" {
   grid = grid_of([[2, 2, 4, 9], [2, 2, 9, 9], [9, 9, 2, 2], [9, 9, 2, 2]])
   just_small = grid.counts.map(line => line.map(count => figure_for(count, 5, none)))
@@ -231,18 +199,7 @@ fn sums_given_away(grid: Grid, figures: [List<Figure>]) -> List<Cell> {
   for top in 0..grid.height - 1 by 3 {
     for column in 0..grid.width {
       if not (0 < grid.counts[top..top + 3].sum(line => line[column]) < 5) { continue }
-
-      // Moving the group's cells to a new column makes their sum a hidden cell, in a new row.
-      // That changes some signs, which make no difference to which cells can be isolated.
-      var wider = figures.map(line => [Figure.shown(0)] + line)
-      for edit line in wider[top..top + 3] { line.swap(0, column + 1) }
-      var sums = List.filled(grid.width + 1, Figure.shown(0))
-      sums[0] = :hidden(:small)
-      sums[column + 1] = :hidden(:small)
-      wider.insert(0, sums)
-      if solved_by_subtraction(wider).has(Cell { row: 0, column: 0 }) {
-        found.push(Cell { row: top, column })
-      }
+      if has_solved_sum(figures, top, column) { found.push(Cell { row: top, column }) }
     }
   }
 

@@ -1,4 +1,5 @@
 // figures QUARTER --cutoff TIME --public FILE --private FILE [--threshold N] [--subtotals]
+// [--percent]
 //
 // MODERATION_URL and APPEALS_URL say where the two servers are, and MODERATION_TOKEN and
 // APPEALS_TOKEN are their tokens.
@@ -30,17 +31,19 @@ claim before cases.join(complaints, appeals, covered) {
     }
 }
 
-// The report is made of those cases, with the threshold and the rows that were asked for.
-claim before Report.of(counted, covered, threshold, has_subtotals) {
+// The report is made of those cases, with the threshold, rows and columns that were asked for.
+claim before Report.of(counted, covered, threshold, has_subtotals, has_percent) {
   (any cases.join(_, _, period) returned joined { period == covered and joined == counted })
     and any cli.read<Options>(_, _, _, _, _) returned options {
-      threshold == options.threshold and has_subtotals == options.subtotals
+      threshold == options.threshold
+        and has_subtotals == options.subtotals
+        and has_percent == options.percent
     }
 }
 
 // That report is what's saved, and its two files aren't swapped.
 claim before outputs.save(report, table_file, explanation_file) {
-  (any Report.of(_, _, _, _) returned made { made == report })
+  (any Report.of(_, _, _, _, _) returned made { made == report })
     and any cli.read<Options>(_, _, _, _, _) returned options {
       table_file == options.public.path() and explanation_file == options.private.path()
     }
@@ -56,6 +59,7 @@ data Options {
   private: cli.File,         // save the explanation of each hidden cell here
   threshold: Threshold = 5,  // hide counts that are below this
   subtotals: Bool,           // add totals for each reason and each decision
+  percent: Bool,             // add each row's percentage of its reason's cases
 } where public.text() != private.text(), "--public and --private need separate files"
 
 Options is cli.Cli { quarter as "QUARTER", cutoff as "--cutoff TIME" }
@@ -73,6 +77,7 @@ fn make_report(
   covered: Period,
   threshold: Threshold,
   has_subtotals: Bool,
+  has_percent: Bool,
 ) -> Report {
   complaints = servers.list_complaints(covered.cutoff) catch e {
     fail Failure { stage: :reading, message: "can't use the moderation server's listing: {e}" }
@@ -86,7 +91,7 @@ fn make_report(
     fail Failure { stage: :reading, message: "the records don't fit together: {e}" }
   }
 
-  Report.of(counted, covered, threshold, has_subtotals)
+  Report.of(counted, covered, threshold, has_subtotals, has_percent)
 }
 
 fn run(options: Options) {
@@ -95,7 +100,7 @@ fn run(options: Options) {
   covered = Period.of(options.quarter, options.cutoff.moment())
     else fail Failure { stage: :starting, message: "--cutoff is before the end of the quarter" }
   servers = Servers.from_env() catch e { fail Failure { stage: :starting, message: "{e}" } }
-  report = make_report(servers, covered, options.threshold, options.subtotals)
+  report = make_report(servers, covered, options.threshold, options.subtotals, options.percent)
   outputs.save(report, options.public.path(), options.private.path()) catch e {
     fail Failure { stage: :saving, message: "{e}" }
   }

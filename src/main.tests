@@ -204,6 +204,31 @@ test "--subtotals adds totals by reason and by decision, and explains those that
   })
 }
 
+test "--percent adds a column to the table, and nothing to the explanation" {
+  with_servers(() => {
+    expect run_command(each("{command} --percent", "--percent {command}"))
+      == scenarios.CommandResult {}
+    expect read_file("table.csv") == """
+      \u{feff}quarter,cutoff,reason,decision,North,South,total,percent
+      2026-Q4,2027-01-07T00:00:00Z,spam,upheld,hidden,hidden,10,62.5
+      2026-Q4,2027-01-07T00:00:00Z,spam,dismissed,hidden,hidden,6,37.5
+      2026-Q4,2027-01-07T00:00:00Z,spam,undecided,0,0,0,0.0
+      2026-Q4,2027-01-07T00:00:00Z,total,all,6,10,16,100.0
+
+      """
+    expect read_file("why.csv") == expected_explanation
+  })
+}
+
+test "--percent works with --subtotals" {
+  with_servers(() => {
+    expect run_command("--percent {command} --subtotals") == scenarios.CommandResult {}
+    expect read_file("table.csv") is some(saved)
+      and saved.contains("spam,all,6,10,16,100.0\n")
+      and saved.contains("total,upheld,hidden,hidden,10,62.5\n")
+  })
+}
+
 test "a higher threshold hides more" {
   with_servers(() => {
     expect run_command("{command} --threshold 7").exit_code == 0
@@ -354,8 +379,17 @@ test "a table without subtotals isn't replaced by one with them" {
   })
 }
 
+test "a table without percentages isn't replaced by one with them" {
+  with_servers(() => {
+    expect run_command(command).exit_code == 0
+    expect run_command("{command} --percent").exit_code == 3
+    expect_published()
+  })
+}
+
 test "two runs at once never mix one's table with the other's explanation" {
-  second = each(command, command + " --threshold 7", command + " --subtotals")
+  second =
+    each(command, command + " --threshold 7", command + " --subtotals", command + " --percent")
   with_servers(() => check_concurrent(command, second))
 }
 
@@ -439,6 +473,17 @@ test "--subtotals takes no value, and the same mistakes are refused with it" {
     ("{command} --subtotals --threshold 2", "--threshold"),
     (command.replace("2027-01-07T00:00:00Z", "2026-12-31T23:59:59Z") + " --subtotals", "quarter"),
     ("2026-Q4 --cutoff 2027-01-07T00:00:00Z --subtotals --public table.csv", "--private"),
+  )
+  scenarios.run(main, autostart: false, () => expect_refused(wrong, 2, message))
+}
+
+test "--percent takes no value, and the same mistakes are refused with it" {
+  (wrong, message) = each(
+    ("{command} --percent", "MODERATION_URL"),
+    ("--percent {command} --subtotals", "MODERATION_URL"),
+    ("{command} --percent=yes", "value"),
+    ("{command} --percent 1", "arguments"),
+    ("{command} --percent --threshold 2", "--threshold"),
   )
   scenarios.run(main, autostart: false, () => expect_refused(wrong, 2, message))
 }

@@ -5,6 +5,7 @@ import time
 import ./cases { Case }
 import ./cube_hiding
 import ./hiding { Figure, Threshold, Why }
+import ./percents { Percent }
 import ./period { Period }
 import ./records { Label }
 import ./sheet
@@ -17,28 +18,31 @@ pub fn Report.of(
   covered: Period,
   threshold: Threshold,
   has_subtotals: Bool,
+  has_percent: Bool,
 ) -> Report {
   spec counts = Tally.of(counted, has_subtotals)
   spec chosen = figures_of(counts, threshold)
+  spec given = percents_of(counts, chosen, has_percent)
 
-  // The table's text has just the labels and the figures, each in its place.
+  // The table's text has just the labels, the figures and any percentages, each in its place.
   claim any rows: List<List<Text>> {
     sheet.reads_as(result.public_table, rows)
-      and is_table(rows, covered, counts.headings, counts.regions, chosen, has_subtotals)
-      and shows_only_safe_counts(rows, counted, counts, threshold)
+      and is_table(rows, covered, counts.headings, counts.regions, chosen, given, has_subtotals)
+      and shows_only_safe_counts(rows, counted, counts, threshold, has_percent)
   }
 
   // The explanation has a line for each hidden cell, and for no other.
   claim any rows: List<List<Text>> {
     sheet.reads_as(result.explanation, rows)
-      and is_explanation(rows, covered, counts, chosen, threshold)
+      and is_explanation(rows, covered, counts, chosen, threshold, has_percent)
   }
 
   tally = Tally.of(counted, has_subtotals)
   figures = figures_of(tally, threshold)
-  table_rows = public_table(covered, tally.headings, tally.regions, figures, has_subtotals)
-  explanation_rows = explanation(covered, tally, figures, threshold)
-  prove shows_only_safe_counts(table_rows, counted, tally, threshold)
+  shares = percents_of(tally, figures, has_percent)
+  table_rows = public_table(covered, tally.headings, tally.regions, figures, shares, has_subtotals)
+  explanation_rows = explanation(covered, tally, figures, threshold, has_percent)
+  prove shows_only_safe_counts(table_rows, counted, tally, threshold, has_percent)
   Report { public_table: sheet.text_of(table_rows), explanation: sheet.text_of(explanation_rows) }
 }
 
@@ -53,25 +57,39 @@ fn figures_of(tally: Tally, threshold: Threshold) -> List<List<Figure>> {
   }
 }
 
+// Returns none if the table has no column of percentages.
+fn percents_of(tally: Tally, figures: [List<Figure>], has_percent: Bool) -> List<Percent?>? {
+  if not has_percent { return none }
+  match tally.counts {
+    :without_subtotals(grid) => percents.in_grid(grid, figures)
+    :with_subtotals(cube) => percents.in_cube(cube, figures)
+  }
+}
+
 // This isn't given the tally, so that it has no hidden count to leak.
 fn public_table(
   covered: Period,
   headings: [Heading],
   regions: [Label],
   figures: [List<Figure>],
+  shares: [Percent?]?,
   has_subtotals: Bool,
 ) -> List<List<Text>> {
-  claim is_table(result, covered, headings, regions, figures, has_subtotals)
+  claim is_table(result, covered, headings, regions, figures, shares, has_subtotals)
   claim every row in result { row.size > 0 }
 
-  var rows: List<List<Text>> = [titles() + regions.map(region => region_title(region)) + ["total"]]
+  has_percent = shares is not none
+  var top = titles() + regions.map(region => region_title(region, has_percent)) + ["total"]
+  if has_percent { top.push("percent") }
+  var rows: List<List<Text>> = [top]
   for row, line in figures {
-    invariant is_table(rows, covered, headings, regions, figures[..row], has_subtotals)
+    invariant is_table(rows, covered, headings, regions, figures[..row], shares, has_subtotals)
     invariant every each in rows { each.size > 0 }
 
-    rows.push(
+    var cells =
       heading(covered, headings, row, has_subtotals) + line.map(figure => public_text(figure))
-    )
+    if shares is some(column) { cells.push(column[row]?.text() else "n/a") }
+    rows.push(cells)
   }
 
   rows
@@ -92,8 +110,9 @@ fn explanation(
   tally: Tally,
   figures: [List<Figure>],
   threshold: Threshold,
+  has_percent: Bool,
 ) -> List<List<Text>> {
-  claim is_explanation(result, covered, tally, figures, threshold)
+  claim is_explanation(result, covered, tally, figures, threshold, has_percent)
   claim every row in result { row.size > 0 }
 
   var rows: List<List<Text>> = [titles() + ["region", "count", "why hidden"]]
@@ -101,7 +120,7 @@ fn explanation(
     invariant rows.size == 1 + count_hidden(figures[..row]) and rows[0] == explanation_titles()
     invariant every each in rows { each.size > 0 }
     invariant every above in 0..row {
-      explains_row(rows, above, figures[above], covered, tally, threshold)
+      explains_row(rows, above, figures[above], covered, tally, threshold, has_percent)
     }
 
     for column, figure in line {
@@ -110,18 +129,18 @@ fn explanation(
         and rows[0] == explanation_titles()
       invariant every each in rows { each.size > 0 }
       invariant every above in 0..row {
-        explains_row(rows, above, figures[above], covered, tally, threshold)
+        explains_row(rows, above, figures[above], covered, tally, threshold, has_percent)
       }
 
-      invariant explains_row(rows, row, line[..column], covered, tally, threshold)
+      invariant explains_row(rows, row, line[..column], covered, tally, threshold, has_percent)
 
       :hidden(why) = figure else continue
       entry = heading(covered, tally.headings, row, tally.has_subtotals()) + [
-        region_name(tally, column),
+        region_name(tally, column, has_percent),
         "{tally.rows()[row][column]}",
-        explained(why, tally, threshold),
+        explained(why, tally, threshold, has_percent),
       ]
-      prove explains(entry, row, column, why, covered, tally, threshold)
+      prove explains(entry, row, column, why, covered, tally, threshold, has_percent)
       rows.push(entry)
     }
   }
@@ -129,12 +148,13 @@ fn explanation(
   rows
 }
 
-fn explained(why: Why, tally: Tally, threshold: Threshold) -> Text {
+fn explained(why: Why, tally: Tally, threshold: Threshold, has_percent: Bool) -> Text {
   match why {
     :small => "fewer than {threshold} cases"
     :protects(cell) => {
       (reason, decision) = row_names(tally.headings, cell.row, tally.has_subtotals())
-      "protects the small count at {reason} / {decision} / {region_name(tally, cell.column)}"
+      region = region_name(tally, cell.column, has_percent)
+      "protects the small count at {reason} / {decision} / {region}"
     }
   }
 }
@@ -159,18 +179,24 @@ fn reason_title(reason: Str) -> Text {
   if reason == "total" or reason.ends_with(" (reason)") { "{reason} (reason)" } else { "{reason}" }
 }
 
-fn region_name(tally: Tally, column: Size) -> Text {
-  if column == tally.regions.size { "total" } else { region_title(tally.regions[column]) }
+fn region_name(tally: Tally, column: Size, has_percent: Bool) -> Text {
+  if column == tally.regions.size {
+    "total"
+  } else {
+    region_title(tally.regions[column], has_percent)
+  }
 }
 
 // A region that's named like one of the table's own columns gets a mark. So does one that seems to
 // have the mark already, which keeps those two apart.
-fn region_title(region: Str) -> Text {
-  if needs_mark(region) { "{region}{region_mark}" } else { "{region}" }
+fn region_title(region: Str, has_percent: Bool) -> Text {
+  if needs_mark(region, has_percent) { "{region}{region_mark}" } else { "{region}" }
 }
 
 const region_mark = " (region)"
 
-fn needs_mark(region: Str) -> Bool {
-  region is "quarter" | "cutoff" | "reason" | "decision" | "total" or region.ends_with(region_mark)
+fn needs_mark(region: Str, has_percent: Bool) -> Bool {
+  region is "quarter" | "cutoff" | "reason" | "decision" | "total"
+    or (has_percent and region == "percent")
+    or region.ends_with(region_mark)
 }

@@ -2,7 +2,11 @@ import csv
 import ./cases { Decision }
 import ./period { Quarter }
 
-fn report_of(groups: [(Str, Decision, Str, Int)], has_subtotals: Bool = false) -> Report {
+fn report_of(
+  groups: [(Str, Decision, Str, Int)],
+  has_subtotals: Bool = false,
+  has_percent: Bool = false,
+) -> Report {
   var counted = List<Case>()
   for (reason, decision, region, count) in groups {
     counted.grow_by(count, Case { region, reason, decision })
@@ -14,6 +18,7 @@ fn report_of(groups: [(Str, Decision, Str, Int)], has_subtotals: Bool = false) -
     Period.of(quarter, quarter.end()) else panic("the quarter is over"),
     5,
     has_subtotals,
+    has_percent,
   )
 }
 
@@ -81,7 +86,7 @@ test "a region named total can be told from the totals" {
   expect csv.rows(report.explanation, ',')[1..3].map(line => line[4]) == ["North", "total (region)"]
 }
 
-const awkward: [Str; 12] = [
+const awkward: [Str; 14] = [
   "quarter",
   "cutoff",
   "reason",
@@ -94,15 +99,18 @@ const awkward: [Str; 12] = [
   "total (reason) (reason)",
   "=a",
   "'=a",
+  "percent",
+  "percent (region)",
 ]
 
-type Pick = Size where it < 12
+type Pick = Size where it < 14
 
 test "every column, row and hidden cell has a name of its own" (picks: List<(Pick, Pick)>) {
-  has_subtotals = each(false, true)
+  (has_subtotals, has_percent) = (each(false, true), each(false, true))
   report = report_of(
     picks.map(((reason, region)) => (awkward[reason], Decision.upheld, awkward[region], 1)),
     has_subtotals,
+    has_percent,
   )
   lines = csv.rows(report.public_table, ',')
   expect Set.of(lines[0]).size == lines[0].size
@@ -286,4 +294,105 @@ test "the order of the cases makes no difference" (picks: List<(Pick, Decision, 
   })
 
   expect report_of(groups, has_subtotals: true) == report_of(groups.reversed(), has_subtotals: true)
+}
+
+// ## With percentages
+
+fn last_column(report: Report) -> Text {
+  csv.rows(report.public_table, ',').map(line => line[line.size - 1]).join(" ")
+}
+
+test "each row is a percentage of its reason, and the totals are of the quarter" {
+  groups: List<(Str, Decision, Str, Int)> = [
+    ("fake", :upheld, "North", 5),
+    ("fake", :dismissed, "North", 11),
+    ("spam", :upheld, "North", 40),
+    ("spam", :dismissed, "North", 15),
+    ("spam", :undecided, "North", 5),
+  ]
+  expect last_column(report_of(groups, has_percent: true))
+    == "percent 31.3 68.8 0.0 66.7 25.0 8.3 100.0"
+  expect last_column(report_of(groups, has_subtotals: true, has_percent: true))
+    == "percent 31.3 68.8 0.0 100.0 66.7 25.0 8.3 100.0 59.2 34.2 6.6 100.0"
+}
+
+test "a share that's nearly nothing or nearly everything is rounded like any other" {
+  report = report_of(
+    [("spam", :upheld, "North", 5), ("spam", :dismissed, "North", 19_995)],
+    has_percent: true,
+  )
+  expect last_column(report) == "percent 0.0 100.0 0.0 100.0"
+}
+
+test "a quarter with no cases has no percentages" {
+  expect lines_of(report_of([], has_percent: true).public_table) == ["total,all,0,n/a"]
+  expect lines_of(report_of([], has_subtotals: true, has_percent: true).public_table)
+    == ["upheld", "dismissed", "undecided", "all"].map(decision => "total,{decision},0,n/a")
+}
+
+test "a percentage that would give a hidden count away isn't given" {
+  report = report_of(
+    [
+      ("spam", :upheld, "North", 40),
+      ("spam", :dismissed, "North", 10),
+      ("spam", :undecided, "North", 2),
+    ],
+    has_percent: true,
+  )
+  expect lines_of(report.public_table) == [
+    "spam,upheld,40,40,76.9",
+    "spam,dismissed,hidden,hidden,n/a",
+    "spam,undecided,hidden,hidden,n/a",
+    "total,all,52,52,100.0",
+  ]
+}
+
+test "a region named percent is marked in both files, only with percentages" {
+  (has_percent, name, ending) = each(
+    (true, "percent (region)", ",percent (region),total,percent"),
+    (false, "percent", ",percent,total"),
+  )
+  expect report_of([("spam", :upheld, "percent", 9)], false, has_percent).public_table
+    .lines()[0]
+    .ends_with("decision{ending}")
+
+  report = report_of(
+    [("spam", :upheld, "percent", 9), ("spam", :dismissed, "percent", 2)],
+    false,
+    has_percent,
+  )
+  expect lines_of(report.explanation)[0]
+    == "spam,upheld,{name},9,protects the small count at spam / dismissed / {name}"
+}
+
+// Works out a percentage from the ticket's words, by long division.
+fn by_hand(part: Int, whole: Int) -> Text {
+  if whole == 0 { return "n/a" }
+  tenths = 1000 * part / whole + if 2 * (1000 * part % whole) >= whole { 1 } else { 0 }
+  "{tenths / 10}.{tenths % 10}"
+}
+
+test "each percentage is true, is only left out near a hidden total, and changes nothing else" (
+  picks: List<(Pick, Decision, Pick)>,
+) {
+  has_subtotals = each(false, true)
+  groups = picks.map(((reason, decision, region)) => {
+    (["fake", "scam", "spam"][reason % 3], decision, ["North", "South"][region % 2], 1 + region / 2)
+  })
+
+  (without, report) = (report_of(groups, has_subtotals), report_of(groups, has_subtotals, true))
+  lines = csv.rows(report.public_table, ',')
+  expect report.explanation == without.explanation
+  expect lines.map(line => copy line[..line.size - 1]) == csv.rows(without.public_table, ',')
+
+  for line in lines[1..] {
+    of_reason = groups.filter(group => line[2] == "total" or line[2] == group.0)
+    of_row = of_reason.filter(group => line[3] == "all" or line[3] == group.1.name)
+    percent = line[line.size - 1]
+    if percent == "n/a" and line[3] != "all" and not of_row.is_empty() {
+      expect lines.any(other => other[2] == line[2] and other[other.size - 2] == "hidden")
+    } else {
+      expect percent == by_hand(of_row.sum(group => group.3), of_reason.sum(group => group.3))
+    }
+  }
 }

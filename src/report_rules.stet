@@ -2,22 +2,30 @@
 // needs_mark, which is only tested.
 part of report
 
-// The titles, and then each row's heading followed by its figures.
+// The titles, and then each row's heading followed by its figures and any percentage.
 pub spec fn is_table(
   rows: [List<Text>],
   covered: Period,
   headings: [Heading],
   regions: [Label],
   figures: [List<Figure>],
+  shares: [Percent?]?,
   has_subtotals: Bool,
 ) -> Bool {
+  has_percent = shares is not none
   rows.size == 1 + figures.size
-    and rows[0].size == regions.size + 5
+    and rows[0].size == regions.size + 5 + percent_columns(has_percent)
     and rows[0][..4] == ["quarter", "cutoff", "reason", "decision"]
-    and every column in 0..=regions.size { rows[0][4 + column] == region_at(regions, column) }
+    and every column in 0..=regions.size {
+      rows[0][4 + column] == region_at(regions, column, has_percent)
+    }
+    and (if has_percent { rows[0][5 + regions.size] == "percent" })
     and every row, line in figures {
-      rows[1 + row].size == 4 + line.size
+      rows[1 + row].size == 4 + line.size + percent_columns(has_percent)
         and has_heading(rows[1 + row], covered, headings, row, has_subtotals)
+        and (if shares is some(column) {
+          row < column.size and rows[1 + row][4 + line.size] == percent_text(column[row])
+        })
         and every column, figure in line {
           match figure {
             :shown(count) => rows[1 + row][4 + column] == signed_decimal(count)
@@ -27,6 +35,15 @@ pub spec fn is_table(
     }
 }
 
+pub spec fn percent_columns(has_percent: Bool) -> Int {
+  if has_percent { 1 } else { 0 }
+}
+
+pub spec fn percent_text(share: Percent?) -> [u8] {
+  percent = share else return "n/a"
+  fixed_point_text(percent.units, 1)
+}
+
 // Whatever was chosen, each figure is either the word "hidden", or the number of cases that have
 // its labels, and then that number isn't small.
 pub spec fn shows_only_safe_counts(
@@ -34,17 +51,19 @@ pub spec fn shows_only_safe_counts(
   counted: [Case],
   tally: Tally,
   threshold: Int,
+  has_percent: Bool,
 ) -> Bool {
   tally.is_of(counted)
     and rows.size == tally.headings.size + 2
     and every row in 0..=tally.headings.size {
-      rows[1 + row].size == tally.regions.size + 5 and every column in 0..=tally.regions.size {
-        is_safe(
-          rows[1 + row][4 + column],
-          counted.count(case => tally.is_counted_at(case, row, column)),
-          threshold,
-        )
-      }
+      rows[1 + row].size == tally.regions.size + 5 + percent_columns(has_percent)
+        and every column in 0..=tally.regions.size {
+          is_safe(
+            rows[1 + row][4 + column],
+            counted.count(case => tally.is_counted_at(case, row, column)),
+            threshold,
+          )
+        }
     }
 }
 
@@ -58,10 +77,13 @@ pub spec fn is_explanation(
   tally: Tally,
   figures: [List<Figure>],
   threshold: Int,
+  has_percent: Bool,
 ) -> Bool {
   rows.size == 1 + count_hidden(figures)
     and rows[0] == explanation_titles()
-    and every row, line in figures { explains_row(rows, row, line, covered, tally, threshold) }
+    and every row, line in figures {
+      explains_row(rows, row, line, covered, tally, threshold, has_percent)
+    }
 }
 
 pub spec fn explanation_titles() -> [Text] {
@@ -79,10 +101,13 @@ pub spec fn explains_row(
   covered: Period,
   tally: Tally,
   threshold: Int,
+  has_percent: Bool,
 ) -> Bool {
   every column, figure in line {
     if figure is :hidden(why) {
-      any entry in rows { explains(entry, row, column, why, covered, tally, threshold) }
+      any entry in rows {
+        explains(entry, row, column, why, covered, tally, threshold, has_percent)
+      }
     }
   }
 }
@@ -96,11 +121,12 @@ pub spec fn explains(
   covered: Period,
   tally: Tally,
   threshold: Int,
+  has_percent: Bool,
 ) -> Bool {
   opaque
   entry.size == 7
     and has_heading(entry, covered, tally.headings, row, tally.has_subtotals())
-    and entry[4] == region_at(tally.regions, column)
+    and entry[4] == region_at(tally.regions, column, has_percent)
     and 0 <= row < tally.rows().size
     and 0 <= column < tally.rows()[row].size
     and entry[5] == signed_decimal(tally.rows()[row][column])
@@ -111,7 +137,7 @@ pub spec fn explains(
         + " / "
         + decision_at(tally.headings, small.row)
         + " / "
-        + region_at(tally.regions, small.column)
+        + region_at(tally.regions, small.column, has_percent)
     }
 }
 
@@ -139,7 +165,7 @@ pub spec fn decision_at(headings: [Heading], row: Int) -> [u8] {
   if headings.get(row)?.decision is some(decision) { decision.name } else { "all" }
 }
 
-pub spec fn region_at(regions: [Label], column: Int) -> [u8] {
+pub spec fn region_at(regions: [Label], column: Int, has_percent: Bool) -> [u8] {
   region = regions.get(column) else return "total"
-  if needs_mark(region) { region + " (region)" } else { region }
+  if needs_mark(region, has_percent) { region + " (region)" } else { region }
 }

@@ -14,6 +14,19 @@ pub type Cube {
   pub readonly counts: List<List<Size>>,
 }
   claim has_shape(@counts, layers * (@reasons + 1), @regions + 1)
+  claim decisions_add_up(@counts, @reasons, @regions)
+
+// In the column of totals, each reason's fourth row is the sum of its other three.
+pub spec fn decisions_add_up(counts: [List<Int>], reasons: Int, last: Int) -> Bool {
+  opaque
+  has_shape(counts, layers * (reasons + 1), last + 1)
+    and last >= 0
+    and every reason in 0..=reasons {
+      top = layers * reason
+      counts[top + all_decisions][last]
+        == counts[top][last] + counts[top + 1][last] + counts[top + 2][last]
+    }
+}
 
 // Counts the cases, given the plain cell of each.
 pub fn Cube.of(reasons: Size, regions: Size, cases: [Cell]) -> Cube {
@@ -29,6 +42,7 @@ pub fn Cube.of(reasons: Size, regions: Size, cases: [Cell]) -> Cube {
   empty = Cube { reasons, regions, counts }
   for done, case in cases {
     invariant has_shape(counts, height, regions + 1)
+    invariant decisions_add_up(counts, reasons, regions)
 
     // Each figure counts the cases so far that it includes.
     invariant every row in 0..height {

@@ -23,6 +23,9 @@ pub fn hide(cube: Cube, threshold: Threshold) -> List<List<Figure>> {
     }
   }
 
+  // The true table is one of those that fit.
+  claim fits([], cube, result)
+
   claim has_no_lone_hidden_figure(result, cube)
   claim promises.are_kept(result, cube, threshold)
 

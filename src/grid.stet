@@ -12,6 +12,7 @@ pub type Grid {
 }
   claim @height > 0 and @width > 0 and has_shape(@counts, @height, @width)
   claim adds_up(@counts, @height, @width)
+  claim @groups.size == @height - 1
 
 pub spec fn has_shape<T: Exact>(rows: [List<T>], height: Int, width: Int) -> Bool {
   rows.size == height and every row in rows { row.size == width }

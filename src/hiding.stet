@@ -25,6 +25,9 @@ pub fn hide(grid: Grid, threshold: Threshold) -> List<List<Figure>> {
     }
   }
 
+  // The true table is one of those that fit.
+  claim fits(grid.counts, grid, result)
+
   // No row or column has exactly one hidden cell, even if its total is hidden.
   claim every line in result { line.count(figure => figure is :hidden(_)) != 1 }
   claim every column in 0..grid.width { result.count(line => line[column] is :hidden(_)) != 1 }

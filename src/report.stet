@@ -1,11 +1,12 @@
 // Writes the public table and the private explanation, as CSV.
-part report_rules
+part report_rules, proofs/report
 
 import time
 import ./cases { Case }
 import ./cube_hiding
+import ./grid { Cell, Grid, has_shape }
 import ./hiding { Figure, Threshold, Why }
-import ./percents { Percent }
+import ./percents { Percent, fits_every_cube, fits_every_grid, is_rounded }
 import ./period { Period }
 import ./records { Label }
 import ./sheet
@@ -24,11 +25,16 @@ pub fn Report.of(
   spec chosen = figures_of(counts, threshold)
   spec given = percents_of(counts, chosen, has_percent)
 
-  // The table's text has just the labels, the figures and any percentages, each in its place.
+  // The table's text has just the labels, the figures and any percentages, each in its place. The
+  // percentages are true of the cases, and of every other table that fits the figures.
   claim any rows: List<List<Text>> {
     sheet.reads_as(result.public_table, rows)
       and is_table(rows, covered, counts.headings, counts.regions, chosen, given, has_subtotals)
       and shows_only_safe_counts(rows, counted, counts, threshold, has_percent)
+      and (given is not none) == has_percent
+      and if given is some(column) {
+        are_true_percents(column, counted, counts) and tell_nothing_new(column, counts, chosen)
+      }
   }
 
   // The explanation has a line for each hidden cell, and for no other.
@@ -40,6 +46,7 @@ pub fn Report.of(
   tally = Tally.of(counted, has_subtotals)
   figures = figures_of(tally, threshold)
   shares = percents_of(tally, figures, has_percent)
+  proof percents_are_true(shares else [], counted, tally, figures)
   table_rows = public_table(covered, tally.headings, tally.regions, figures, shares, has_subtotals)
   explanation_rows = explanation(covered, tally, figures, threshold, has_percent)
   prove shows_only_safe_counts(table_rows, counted, tally, threshold, has_percent)
@@ -59,6 +66,21 @@ fn figures_of(tally: Tally, threshold: Threshold) -> List<List<Figure>> {
 
 // Returns none if the table has no column of percentages.
 fn percents_of(tally: Tally, figures: [List<Figure>], has_percent: Bool) -> List<Percent?>? {
+  proved require is_true_table(tally, figures)
+  claim (result is not none) == has_percent
+  claim if result is some(column) {
+    column.size == figures.size and tell_nothing_new(column, tally, figures)
+  }
+
+  // This ties Report.of's claims to those that say when a row may go without a percentage.
+  claim if has_percent and tally.counts is :without_subtotals(grid) {
+    result == percents.in_grid(grid, figures)
+  }
+
+  claim if has_percent and tally.counts is :with_subtotals(cube) {
+    result == percents.in_cube(cube, figures)
+  }
+
   if not has_percent { return none }
   match tally.counts {
     :without_subtotals(grid) => percents.in_grid(grid, figures)

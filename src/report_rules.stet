@@ -71,6 +71,46 @@ pub spec fn is_safe(text: Str, count: Int, threshold: Int) -> Bool {
   text == "hidden" or (text == signed_decimal(count) and not (0 < count < threshold))
 }
 
+// Each percentage is of the cases in its row, among all those with its reason. In a row with no
+// reason, it's among all the cases.
+pub spec fn are_true_percents(column: [Percent?], counted: [Case], tally: Tally) -> Bool {
+  every row, given in column {
+    if given is some(percent) {
+      is_rounded(
+        percent,
+        counted.count(case => tally.is_counted_at(case, row, tally.regions.size)),
+        counted.count(case => has_reason_of(row, case, tally)),
+      )
+    }
+  }
+}
+
+pub spec fn has_reason_of(row: Int, case: Case, tally: Tally) -> Bool {
+  if tally.headings.get(row)?.reason is some(reason) { case.reason == reason }
+}
+
+// True if the percentages rule out none of the tables that fit the figures.
+pub spec fn tell_nothing_new(column: [Percent?], tally: Tally, figures: [List<Figure>]) -> Bool {
+  is_true_table(tally, figures) and column.size <= figures.size and every row, given in column {
+    if given is some(percent) {
+      match tally.counts {
+        :without_subtotals(grid) => fits_every_grid(percent, row, grid, figures)
+        :with_subtotals(cube) => fits_every_cube(percent, row, cube, figures)
+      }
+    }
+  }
+}
+
+// True if the tally's own counts fit the figures.
+pub spec fn is_true_table(tally: Tally, figures: [List<Figure>]) -> Bool {
+  match tally.counts {
+    :without_subtotals(grid) =>
+      has_shape(figures, grid.height, grid.width) and hiding.fits(grid.counts, grid, figures)
+    :with_subtotals(cube) =>
+      has_shape(figures, cube.height(), cube.width()) and cube_hiding.fits([], cube, figures)
+  }
+}
+
 pub spec fn is_explanation(
   rows: [List<Text>],
   covered: Period,

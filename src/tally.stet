@@ -1,6 +1,8 @@
 // Tabulates cases, with a row for each reason and decision, and a column for each region.
+part proofs/tally
+
 import ./cases { Case, Decision }
-import ./cube { Cube, layers }
+import ./cube { Cube, all_decisions, layers }
 import ./grid { Cell, Grid, has_shape }
 import ./records { Label }
 
@@ -16,16 +18,7 @@ pub fn Tally.of(counted: [Case], has_subtotals: Bool = false) -> Tally {
   claim result.is_of(counted)
   claim result.regions.is_sorted()
   claim result.has_subtotals() == has_subtotals
-
-  // The rows of one reason are a group.
-  claim if result.counts is :without_subtotals(grid) {
-    every row in 0..=result.headings.size {
-      every other in 0..=result.headings.size {
-        grid.are_grouped(row, other)
-          == (result.headings.get(row)?.reason == result.headings.get(other)?.reason)
-      }
-    }
-  }
+  claim result.has_layout()
 
   regions = in_order(counted.map(case => case.region))
   reasons = in_order(counted.map(case => case.reason))
@@ -57,6 +50,12 @@ pub fn Tally.of(counted: [Case], has_subtotals: Bool = false) -> Tally {
     every column in 0..=tally.regions.size {
       tally.rows()[row][column] == counted.count(case => tally.is_counted_at(case, row, column))
     }
+  } by {
+    match tally.counts {
+      :without_subtotals(_) => grid_counts_cases(tally, counted, cells, row, column)
+      :with_subtotals(cube) =>
+        cube_counts_cases(tally, cube, reasons, counted, cells, Cell { row, column })
+    }
   }
 
   tally
@@ -87,6 +86,26 @@ pub spec fn Tally.is_of(self, counted: [Case]) -> Bool {
     }
 }
 
+// Without subtotals, every heading has a reason and a decision, and the rows of one reason are a
+// group. With them, each four rows have one reason or none, and the last is for all decisions.
+pub spec fn Tally.has_layout(self) -> Bool {
+  match @counts {
+    :without_subtotals(grid) => (every heading in @headings {
+      heading.reason is not none and heading.decision is not none
+    })
+      and every row in 0..=@headings.size {
+        every other in 0..=@headings.size {
+          grid.are_grouped(row, other)
+            == (@headings.get(row)?.reason == @headings.get(other)?.reason)
+        }
+      }
+    :with_subtotals(_) => every row in 0..=@headings.size {
+      last = @headings.get(row / layers * layers + all_decisions)
+      last?.reason == @headings.get(row)?.reason and last?.decision is none
+    }
+  }
+}
+
 pub spec fn Tally.is_counted_at(self, case: Case, row: Int, column: Int) -> Bool {
   (if @headings.get(row) is some(heading) {
     (heading.reason is none or heading.reason == case.reason)
@@ -96,6 +115,7 @@ pub spec fn Tally.is_counted_at(self, case: Case, row: Int, column: Int) -> Bool
 
 fn headings_for(reasons: [Label]) -> List<Heading> {
   claim if reasons.all_distinct(each => each) { result.all_distinct(each => each) }
+  claim every heading in result { heading.reason is not none and heading.decision is not none }
 
   each_has = Decision.all.size
   List.filled_by(reasons.size * each_has, row => Heading {

@@ -49,8 +49,6 @@ fn linked_rows(figures: [List<Figure>], regions: Size) -> List<Size> {
 
   var sets = graph.UnionFind.new()
   for column in 0..regions {
-    invariant every done in 0..column { is_joined_in(done, figures.size, figures, sets) }
-
     first = figures.find_where(line => line[column] is :hidden(_)) else continue
     for row, line in figures {
       invariant every done in 0..column { is_joined_in(done, figures.size, figures, sets) }

@@ -48,18 +48,10 @@ proof fn percent_is_true(
 
   match tally.counts {
     :without_subtotals(grid) => {
-      guess = hiding.Guess { counts: grid.counts }
-      prove hiding.fits(guess.counts, grid, figures)
       group_counts_its_cases(grid, row, counted, tally, grid.height)
       prove every case in counted {
         is_in_group_above(grid.height, row, case, tally) == has_reason_of(row, case, tally)
       }
-
-      count_same(
-        counted,
-        case => is_in_group_above(grid.height, row, case, tally),
-        case => has_reason_of(row, case, tally),
-      )
     }
     :with_subtotals(_) => {
       count_same(

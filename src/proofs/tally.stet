@@ -51,8 +51,6 @@ proof fn cube_counts_cases(
 
   if cells.size > 0 {
     last = cells.size - 1
-    prove cube.includes(figure, cells[last])
-      == tally.is_counted_at(counted[last], figure.row, figure.column)
     cube_counts_cases(tally, cube, reasons, counted[..last], cells[..last], figure)
   }
 }

@@ -51,6 +51,28 @@ A plain cell is one reason, one decision and one region. Where there's a choice,
 
 With 250 regions and 40 reasons, hiding usually takes about a second or less. The slowest of 200 awkward tables, which were mostly 1s, took under 20 seconds.
 
+## Percentages
+
+`--percent` adds a last column, with or without subtotals. It gives each row's total as a percentage of all the cases with that reason, undecided ones included. In the `total` rows, it's a percentage of all the quarter's cases.
+
+    quarter,cutoff,reason,decision,North,South,total,percent
+    2026-Q4,2027-01-07T00:00:00Z,spam,upheld,hidden,hidden,10,62.5
+    2026-Q4,2027-01-07T00:00:00Z,spam,dismissed,hidden,hidden,6,37.5
+    2026-Q4,2027-01-07T00:00:00Z,spam,undecided,0,0,0,0.0
+    2026-Q4,2027-01-07T00:00:00Z,total,all,6,10,16,100.0
+
+Each is rounded to one decimal place, with an exact half going up, so a reason's three may not add up to 100. A region named `percent` is written as `percent (region)`.
+
+A percentage can give a hidden count away, so one is only given if it follows from the figures that are shown. The rest are `n/a`, as they are in a quarter with no cases. **Don't fill those in from the private counts.** Here, `3.8` would tell a reader that 2 of the 52 cases are undecided:
+
+    quarter,cutoff,reason,decision,North,total,percent
+    2026-Q4,2027-01-07T00:00:00Z,spam,upheld,40,40,76.9
+    2026-Q4,2027-01-07T00:00:00Z,spam,dismissed,hidden,hidden,n/a
+    2026-Q4,2027-01-07T00:00:00Z,spam,undecided,hidden,hidden,n/a
+    2026-Q4,2027-01-07T00:00:00Z,total,all,52,52,100.0
+
+A shown total has `n/a` too if its percentage could give away the count that it's a share of. NOTES.md has the whole rule.
+
 ## Which reader is kept out
 
 Hiding keeps out a reader who has one table, adds and subtracts its numbers, and knows that a hidden count isn't zero. For that reader, every hidden cell has at least two possible counts. So has a small count for a reason with its three decisions added together, in one region or in all. With subtotals, that holds for every hidden figure, against all the published ones together. There may be no more than two, such as "1 or 2". Other sums of hidden cells, such as all those in one row, can be worked out even if they're small.
@@ -91,9 +113,10 @@ The proofs start from the options and the pages as they were parsed, and are abo
 Proved:
 - **The listings.** One is only accepted if all its pages are of one snapshot, which reaches the cutoff, and it has as many different records as its total says. No file is saved until both have been accepted.
 - **The cases.** Complaints that were merged by the cutoff are one case, in the quarter of the first of them, with the survivor's region and reason. Its decision is the latest decision or reversal on any of them at or before the cutoff. One that was heard on appeal by then is never counted as undecided. The join refuses records only for the mismatches in NOTES.md, and always for those.
-- **The table.** With subtotals or without, and read back as CSV, it has only its labels and its figures. Each figure is either the word `hidden`, or the number of cases that have its labels, and then that number isn't small. Every case has a row and a column.
+- **The table.** With subtotals or without, and read back as CSV, it has only its labels, its figures and any percentages. Each figure is either the word `hidden`, or the number of cases that have its labels, and then that number isn't small. Every case has a row and a column.
+- **The percentages.** Each that's given is the true one, rounded to the nearest tenth with a half going up. It's also the true one for every other table that fits the figures, so it rules none of them out for the first reader in [Which reader is kept out](#which-reader-is-kept-out). Where there are cases, a row has one if none of its reason's totals is hidden, or with subtotals, if its own total and the one that it's a share of are both shown. The option changes no figure in the other columns, nor which are hidden.
 - **The explanation.** It has one line for each hidden cell, with its labels, its true count and the reason, and no other lines but its titles.
-- **The options.** The quarter, the cutoff, the threshold and the choice of subtotals that were read from the command line are the ones used, the cutoff isn't before the quarter's end, and each text goes to the file that was named for it.
+- **The options.** The quarter, the cutoff, the threshold and the choices of subtotals and percentages that were read from the command line are the ones used, the cutoff isn't before the quarter's end, and each text goes to the file that was named for it.
 - **The files.** The table's text is only saved after the explanation has been, and nothing else is saved as a file that others can read, on a disk that keeps permissions. Saving only succeeds once each file has been written, or found with the right contents. The explanation is only removed if it turned out to be in the table's place, and then no table is saved.
 
 Checked on every run, by checks that are proved to be enough. If one failed, the command would stop with exit code 101 and save nothing.
@@ -115,6 +138,7 @@ Only tested:
 - With subtotals, that the search always passes its checks. A second reader tries nearby tables for 2 reasons and 2 regions, and solves for the hidden counts with up to 7 of each. The built program is run and timed on 250 regions and 40 reasons.
 - With subtotals, that little is hidden, and in the preferred order. There are only examples, and one loose bound on a large quarter.
 - That the rows of subtotals are all there and in order, and that the order of the records makes no difference to them.
+- That the other percentages which NOTES.md promises are given: `0.0` and `100.0` beside hidden totals, and those whose reason's total follows by subtraction, which is compared with Gaussian elimination. Also that a nearby table which fits the figures would have `n/a` in the same rows.
 - Where a quarter begins and ends, reading the command line, and how the quarter and the cutoff are spelled in the files.
 - Asking for each page, reading its JSON, and that a whole listing is accepted with the records that were sent. Each server is tried with a listing that's old, and with each page damaged or changed.
 - That only the labels with a case appear, that the reasons are in order, that no two columns or rows have one name, and that a label can't run as a formula.

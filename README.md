@@ -86,7 +86,9 @@ Hiding keeps out a reader who has one table, adds and subtracts its numbers, and
 | undecided | 6 | hidden (12) | hidden (1) | 19 |
 | total | 22 | 28 | 17 | 67 |
 
-Seven tables fit these numbers, but the other six would have had different cells hidden. Nor does hiding keep out a reader who knows a hidden count from elsewhere, or who has a second table of the same quarter.
+Seven tables fit these numbers, but the other six would have had different cells hidden. It can take less work than that. With subtotals and the usual threshold, say that five or more plain cells are hidden, so the quarter's total isn't small. If that total is hidden too, the first promise about totals tells a reader that each of those cells is 1.
+
+Nor does hiding keep out a reader who knows a hidden count from elsewhere, or who has a second table of the same quarter.
 
 ## What the servers send
 
@@ -108,38 +110,35 @@ An appeal is listed once it's decided, as `affirmed`, `reversed_to_upheld` or `r
 
 ## What's proved and what's tested
 
-The proofs start from the options and the pages as they were parsed, and are about what's saved if a run gets that far. That it does get that far is only tested.
+The proofs start from the options and the servers' records as they were read, and are about what's saved if a run gets that far. That it does get that far is only tested. A table *fits* if it adds up, agrees with every figure that's shown, and has no zero in a hidden cell. All that's said here about secrecy is about the reader who only adds and subtracts, in [Which reader is kept out](#which-reader-is-kept-out).
 
 Proved:
-- **The listings.** One is only accepted if all its pages are of one snapshot, which reaches the cutoff, and it has as many different records as its total says. No file is saved until both have been accepted.
-- **The cases.** Complaints that were merged by the cutoff are one case, in the quarter of the first of them, with the survivor's region and reason. Its decision is the latest decision or reversal on any of them at or before the cutoff. One that was heard on appeal by then is never counted as undecided. The join refuses records only for the mismatches in NOTES.md, and always for those.
-- **The table.** With subtotals or without, and read back as CSV, it has only its labels, its figures and any percentages. Each figure is either the word `hidden`, or the number of cases that have its labels, and then that number isn't small. Every case has a row and a column.
-- **The percentages.** Each that's given is the true one, rounded to the nearest tenth with a half going up. It's also the true one for every other table that fits the figures, so it rules none of them out for the first reader in [Which reader is kept out](#which-reader-is-kept-out). Where there are cases, a row has one if none of its reason's totals is hidden, or with subtotals, if its own total and the one that it's a share of are both shown. The option changes no figure in the other columns, nor which are hidden.
-- **The explanation.** It has one line for each hidden cell, with its labels, its true count and the reason, and no other lines but its titles.
-- **The options.** The quarter, the cutoff, the threshold and the choices of subtotals and percentages that were read from the command line are the ones used, the cutoff isn't before the quarter's end, and each text goes to the file that was named for it.
-- **The files.** The table's text is only saved after the explanation has been, and nothing else is saved as a file that others can read, on a disk that keeps permissions. Saving only succeeds once each file has been written, or found with the right contents. The explanation is only removed if it turned out to be in the table's place, and then no table is saved.
+- **The listings.** No file is saved until both have been accepted. One is only accepted if all its pages give the same `as_of` and `total`, `as_of` isn't before the cutoff, and it has `total` different records.
+- **The cases.** Complaints that were merged by the cutoff are one case. It has the quarter of the first of them, and the region and reason of the one that the others were merged into. Its decision is the latest decision or reversal on any of them, at or before the cutoff. One that was heard on appeal by then is never counted as undecided. Merges and appeals are refused exactly when they don't fit together, in the ways that NOTES.md lists.
+- **The table.** Read back as CSV, it has only its labels, its figures and any percentages. Each figure is either the word `hidden`, or the true number of cases, and then that number isn't small. Every case has a row and a column.
+- **The percentages.** Each that's given is the true one, rounded to the nearest tenth with a half going up. It would be the same in every table that fits, so it gives no hidden count away. The option changes no figure in the other columns, nor which are hidden. A row whose reason has cases gets a percentage if none of that reason's totals is hidden. With subtotals, it's enough that its own total and the one that it's a share of are shown.
+- **The explanation.** Below its titles, it has one line for each hidden cell and no others. The line has the cell's labels, its true count and why it's hidden.
+- **The options.** The quarter, cutoff, threshold, `--subtotals` and `--percent` are used as they were read, and the cutoff isn't before the quarter's end. The table and the explanation each go to the file that was named for them.
+- **The files.** The table is only saved after its explanation, and saving only succeeds once each file has been written, or found with the right contents. The explanation is written so that only its owner can read it, on a disk that keeps permissions. **One that's already there keeps its permissions, even if others can read it.** It's only removed if it turned out to be in the table's place, and then no table is saved.
 
-Checked on every run, by checks that are proved to be enough. If one failed, the command would stop with exit code 101 and save nothing.
+The search for cells to hide isn't proved, so its answer is checked on every run. If a check failed, the command would stop with exit code 101 and save nothing. It's proved that in a table of any size which passes:
+- **No hidden count can be worked out.** For each, another table fits that has a different count there. The same goes for a reason's small count, in one region or in all, with its three decisions added together.
+- **No row or column has exactly one hidden cell.** That's for a table without subtotals. For one with them, see below.
+- **A zero is never hidden.**
+- **A count that isn't small is only hidden along with a small one,** which its explanation names. Without subtotals, the two are on one *loop*: a ring of hidden cells, around which a case could be moved without changing anything that's shown. With subtotals, it's only proved that some table fits in which both differ. Neither means that the count had to be hidden, or that no other choice would hide less.
 
-Without subtotals:
-- No row or column has exactly one hidden cell.
-- Every small cell is on a true loop of hidden cells, around which a case could be shifted without changing any published number. It's proved to follow, for a table of any size, that each hidden cell has another count that fits. That's only about the first reader in [Which reader is kept out](#which-reader-is-kept-out).
-- Where a reason's three rows add up to a small count in some column, one of the loops changes that sum. It's proved to follow that another sum would fit, for the same reader.
-- From the same checks, it's proved that a zero is never hidden, and that a count which isn't small is only hidden if it's on the one loop of the small cell that its explanation names.
-
-With subtotals:
-- Each hidden figure is changed by a shift of cases among the plain cells, which changes nothing that's shown and leaves no hidden figure at zero. It's proved to follow, for a table of any size, that another table of whole numbers fits all that's published and differs in that figure. That's about the same reader.
-- From the same check, it's proved that a zero is never hidden, and that a figure which isn't small is only hidden if one such table differs both in it and in the small count that its explanation names. That doesn't mean that no other choice would hide less.
-- No sum across the regions, the decisions or the reasons has exactly one hidden figure, and the three promises about totals are kept. These two checks test the rules directly. That they say what this page does is only tested.
+With subtotals, two more rules are checked on every run, but it's only tested that those checks say what this page does:
+- No sum across the regions, the decisions or the reasons has exactly one hidden figure.
+- The three promises about totals that are always shown are kept.
 
 Only tested:
-- That the search always finds a loop, so that those checks pass. On tables of 30 by 30, and one of 120 by 250 from the built program, a second reader also tries to solve for the hidden counts.
-- That the loop is the cheapest, against brute force on tables of 2 by 3. For a loop that has to change a reason's sum, there's just one example.
-- With subtotals, that the search always passes its checks. A second reader tries nearby tables for 2 reasons and 2 regions, and solves for the hidden counts with up to 7 of each. The built program is run and timed on 250 regions and 40 reasons.
+- Without subtotals, that the search always passes its checks. A test also tries to solve for the hidden counts, in tables of 30 by 30, and in one of 120 by 250 from the built program.
+- That each loop hides as little as it can, against brute force on tables of 2 by 3. For a loop that protects a reason's small count, there's just one example.
+- With subtotals, that the search always passes its checks. A test also tries nearby tables for 2 reasons and 2 regions, and solves for the hidden counts with up to 7 of each. The built program is run and timed on 250 regions and 40 reasons.
 - With subtotals, that little is hidden, and in the preferred order. There are only examples, and one loose bound on a large quarter.
 - That the rows of subtotals are all there and in order, and that the order of the records makes no difference to them.
 - That the other percentages which NOTES.md promises are given: `0.0` and `100.0` beside hidden totals, and those whose reason's total follows by subtraction, which is compared with Gaussian elimination. Also that a nearby table which fits the figures would have `n/a` in the same rows.
-- Where a quarter begins and ends, reading the command line, and how the quarter and the cutoff are spelled in the files.
+- Where a quarter begins and ends, reading the command line, the exit codes, and how the quarter and the cutoff are spelled in the files.
 - Asking for each page, reading its JSON, and that a whole listing is accepted with the records that were sent. Each server is tried with a listing that's old, and with each page damaged or changed.
 - That only the labels with a case appear, that the reasons are in order, that no two columns or rows have one name, and that a label can't run as a formula.
 - That a file is never replaced, and that two names for one file are refused, even on a disk that ignores case.

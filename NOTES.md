@@ -1,9 +1,5 @@
 # Notes
 
-## Open questions
-1. **Is `n/a` right where a percentage could give a hidden count away?** The ticket for `--percent` asks for one in every row, but that clashes with rules 3 and 7. If spam has 40 upheld, 10 dismissed and 2 undecided, the last two are hidden, and `3.8` beside a total of 52 says that the small one is 2. A shown count can give away a hidden total in the same way. So those rules win, as rule 9 says, and such a row has `n/a`.
-2. **Should a very large reason get its percentages anyway?** Among many thousands of cases, rounding could leave a hidden count more than one value. It still gets `n/a`, since a percentage would narrow the count down, and whether one was given would itself depend on the hidden counts.
-
 ## Rules that must always hold
 1. Merged complaints count as one case, under the decision standing at the cutoff.
 2. No very small count is published, not even as a total.
@@ -27,6 +23,8 @@
 - Each reason has a row for each decision (upheld, dismissed, undecided), and each region has a column.
 - With `--subtotals`, each reason's three rows are followed by `REASON,all`, and `total,upheld`, `total,dismissed` and `total,undecided` come before `total,all`. Their figures are hidden and explained like the others.
 - With `--percent`, a row of zero has `0.0`, and a row that plainly has all the cases has `100.0`, even if totals are hidden. That's a row whose decision is `all`, or one whose other two decisions are zero. Any other row has its percentage if its total is shown, and the count that it's a share of is shown or follows by adding and subtracting. The rest have `n/a`, which gets no line in the explanation. So does every row of a quarter with no cases.
+- A row has `n/a` wherever its percentage could give a hidden count away, whether that's its own total or the count that it's a share of.
+- That goes for a very large reason too, even if rounding would leave the hidden count more than one value.
 - When merged complaints disagree, the latest ruling on any of them stands, whether it's a moderator's decision or a reversal on appeal. An affirmation changes nothing, so a decision that was affirmed still loses to a later one on another of the complaints. Moderators mustn't dismiss a complaint just to mark it as a duplicate.
 - A merged case has the quarter of its first complaint, and the region and reason of the complaint that the others were merged into.
 - Quarters are in UTC. The cutoff can't come before the quarter's end, and what happened at the cutoff itself counts. Anything finer than a microsecond is dropped from a time.

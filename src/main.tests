@@ -3,6 +3,7 @@ import server/scenarios {
   Behavior, FakeResponse, PeerRequest, Peers, check_concurrent, main_host, peer_address, read_file,
   run_command, write_file, set_peer, set_peer_behavior,
 }
+import ./cases { Decision }
 
 with scenarios
 
@@ -346,6 +347,81 @@ test "a case isn't published as undecided when an appeal has affirmed its decisi
     set_peer_behavior("moderation", Behavior { body: page.replace("RECORD", undecided) })
     set_peer_behavior("appeals", Behavior { body: page.replace("RECORD", affirmed) })
     expect_refused(command, 1, "case n0", "lists no decision before it")
+  })
+}
+
+// ## Tiny regions
+
+// A reason, a decision, a region, and how many complaints have them.
+data Group { reason: Text, decision: Decision, region: Text, count: Int }
+
+fn group(reason: Str, decision: Decision, region: Str, count: Int) -> Group {
+  Group { reason, decision, region, count }
+}
+
+fn complaints_in(groups: [Group]) -> List<Text> {
+  var records = List<Text>()
+  for Group { reason, decision, region, count } in groups {
+    for _ in 0..count {
+      record = complaint("c{records.size}", region, decision.name).replace("spam", reason)
+
+      // A decision from after the cutoff leaves the case undecided.
+      too_late = record.replace("undecided", "upheld").replace("2026-11-02", "2027-01-08")
+      records.push(if decision == :undecided { too_late } else { record })
+    }
+  }
+
+  records
+}
+
+fn only_page(records: [Text]) -> Text {
+  """
+    \{"as_of": "2027-01-09T00:00:00Z", "total": {records.size}, "items": [{records.join(",")}]}
+    """
+}
+
+// The servers list just these complaints, and no appeals.
+fn with_complaints(records: [Text], scene: fn()) {
+  with_servers(() => {
+    set_peer_behavior("moderation", Behavior { body: only_page(records) })
+    set_peer_behavior("appeals", Behavior { body: only_page([]) })
+    scene()
+  })
+}
+
+fn either_way() -> Text { each("{command}", "{command} --subtotals") }
+
+fn warning_about(region: Str) -> Text {
+  "figures: warning: {region} has very few cases, so its zeros may tell what its cases were about\n"
+}
+
+fn islet_and_north(on_islet: Int) -> List<Text> {
+  complaints_in([
+    group("abuse", :upheld, "Islet", on_islet),
+    group("abuse", :upheld, "North", 50),
+    group("abuse", :dismissed, "North", 30),
+    group("spam", :upheld, "North", 90),
+    group("spam", :dismissed, "North", 50),
+  ])
+}
+
+test "every run warns of a region with a small total, and of no other" {
+  arguments = either_way()
+  (on_islet, stderr) = each((1, warning_about("Islet")), (4, warning_about("Islet")), (5, ""))
+  with_complaints(islet_and_north(on_islet), () => {
+    for _ in 0..2 {
+      expect run_command(arguments) == scenarios.CommandResult { stderr }
+    }
+  })
+}
+
+test "a tiny region is published like any other" {
+  arguments = either_way()
+  with_complaints(islet_and_north(1), () => {
+    expect run_command(arguments).exit_code == 0
+    expect read_file("table.csv") is some(saved)
+      and saved.contains(",abuse,upheld,hidden,hidden,51\n")
+      and saved.contains(",total,all,hidden,hidden,221\n")
   })
 }
 

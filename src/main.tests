@@ -425,6 +425,37 @@ test "a tiny region is published like any other" {
   })
 }
 
+// Each region as it's sent, and as a warning names it, in the columns' order.
+table Region | sent: Str      | named: Str {
+  islet      | "Islet"        | "Islet"
+  two_lines  | `North\nSouth` | `"North\nSouth"`
+  quebec     | "Québec"       | `"Québec"`
+  total      | "total"        | `"total (region)"`
+}
+
+type Reason = abuse | spam
+type Amount = Int where 1 <= it <= 3
+type SmallThreshold = Int where 3 <= it <= 7
+
+test "the warnings name just the regions with a small total, a line each, in the columns' order" (
+  drawn: List<(Reason, Decision, Region, Amount)>,
+  threshold: SmallThreshold,
+  has_subtotals: Bool,
+) {
+  groups = drawn.map(((reason, decision, region, count)) => {
+    group(reason.name, decision, region.sent, count)
+  })
+
+  stderr = Region.all
+    .filter(region => 0 < drawn.sum(each => if each.2 == region { each.3 } else { 0 }) < threshold)
+    .map(region => warning_about(region.named))
+    .join("")
+  options = "--threshold {threshold}" + if has_subtotals { " --subtotals" } else { "" }
+  with_complaints(complaints_in(groups + [group("spam", :upheld, "West", 7)]), () => {
+    expect run_command("{command} {options}") == scenarios.CommandResult { stderr }
+  })
+}
+
 // ## Saving
 
 test "whatever fails, a table is whole and explained, and running again finishes the job" {

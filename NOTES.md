@@ -18,6 +18,7 @@
 ## Other rules
 - Hiding only has to keep out a reader who adds and subtracts. One who knows how the neighbors are chosen can sometimes work out the hidden counts.
 - The small counts that have to stay hidden are each figure, and each reason's count in one region or in all. Other sums, such as one region's dismissals for two reasons together, can sometimes be worked out.
+- A run that succeeds writes a warning to standard error for each region whose total is small, in the columns' order. It's one line, with the column's title and no count. A title that isn't one plain word is quoted, and is cut short after 1,000 bytes.
 - A quarter is published once, with subtotals or without. Two tables of it, with different options or from different versions of the command, can give each other away. The command won't replace a table, but it can't know of one that was saved elsewhere.
 - The two servers send what README.md defines.
 - Each reason has a row for each decision (upheld, dismissed, undecided), and each region has a column.

@@ -88,6 +88,12 @@ Hiding keeps out a reader who has one table, adds and subtracts its numbers, and
 
 Seven tables fit these numbers, but the other six would have had different cells hidden. It can take less work than that. With subtotals and the usual threshold, say that five or more plain cells are hidden, so the quarter's total isn't small. If that total is hidden too, the first promise about totals tells a reader that each of those cells is 1.
 
+**Nor does it hide what a tiny region's zeros tell.** Say that Islet has one case, of abuse, which was upheld. Its column has `hidden` for `abuse,upheld`, and 0 for every other reason and decision. Anyone who knows that a neighbor was complained about learns why, and the outcome. So each run that succeeds warns of every region whose total is small:
+
+    figures: warning: Islet has very few cases, so its zeros may tell what its cases were about
+
+The files are still saved. **Before you publish, have such regions listed under a larger one** on the moderation server, and make the table again in place of the first. A larger region gets no warning, though its zeros tell as much if all its cases are alike.
+
 Nor does hiding keep out a reader who knows a hidden count from elsewhere, or who has a second table of the same quarter.
 
 ## What the servers send
@@ -118,6 +124,7 @@ Proved:
 - **The table.** Read back as CSV, it has only its labels, its figures and any percentages. Each figure is either the word `hidden`, or the true number of cases, and then that number isn't small. Every case has a row and a column.
 - **The percentages.** Each that's given is the true one, rounded to the nearest tenth with a half going up. It would be the same in every table that fits, so it gives no hidden count away. The option changes no figure in the other columns, nor which are hidden. A row whose reason has cases gets a percentage if none of that reason's totals is hidden. With subtotals, it's enough that its own total and the one that it's a share of are shown.
 - **The explanation.** Below its titles, it has one line for each hidden cell and no others. The line has the cell's labels, its true count and why it's hidden.
+- **The tiny regions.** Those that a successful run picks to warn of are just the regions whose total is small, in the columns' order. Writing the warnings is only tested.
 - **The options.** The quarter, cutoff, threshold, `--subtotals` and `--percent` are used as they were read, and the cutoff isn't before the quarter's end. The table and the explanation each go to the file that was named for them.
 - **The files.** The table is only saved after its explanation, and saving only succeeds once each file has been written, or found with the right contents. The explanation is written so that only its owner can read it, on a disk that keeps permissions. **One that's already there keeps its permissions, even if others can read it.** It's only removed if it turned out to be in the table's place, and then no table is saved.
 

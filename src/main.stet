@@ -95,7 +95,9 @@ fn make_report(
 }
 
 fn run(options: Options) {
-  claim if succeeds { outputs.save returned _ }
+  claim if succeeds {
+    any outputs.save(report, _, _) returned _ { warn_of(report.tiny_regions) returned _ }
+  }
 
   covered = Period.of(options.quarter, options.cutoff.moment())
     else fail Failure { stage: :starting, message: "--cutoff is before the end of the quarter" }
@@ -103,6 +105,16 @@ fn run(options: Options) {
   report = make_report(servers, covered, options.threshold, options.subtotals, options.percent)
   outputs.save(report, options.public.path(), options.private.path()) catch e {
     fail Failure { stage: :saving, message: "{e}" }
+  }
+
+  warn_of(report.tiny_regions)
+}
+
+fn warn_of(tiny_regions: [Text]) {
+  for region in tiny_regions {
+    Log.line(
+      "figures: warning: {region} has very few cases, so its zeros may tell what its cases were about"
+    )
   }
 }
 

@@ -428,7 +428,7 @@ test "a tiny region is published like any other" {
 // Each region as it's sent, and as a warning names it, in the columns' order.
 table Region | sent: Str      | named: Str {
   islet      | "Islet"        | "Islet"
-  two_lines  | `North\nSouth` | `"North\nSouth"`
+  two_lines  | `North\nSouth` | `"North\x0aSouth"`
   quebec     | "Québec"       | `"Québec"`
   total      | "total"        | `"total (region)"`
 }

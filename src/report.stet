@@ -12,7 +12,11 @@ import ./records { Label }
 import ./sheet
 import ./tally { Heading, Tally }
 
-pub type Report { pub readonly public_table: Text, pub readonly explanation: Text }
+pub type Report {
+  pub readonly public_table: Text,
+  pub readonly explanation: Text,
+  pub readonly tiny_regions: List<Text>,  // the titles of the columns whose total is small
+}
 
 pub fn Report.of(
   counted: [Case],
@@ -43,6 +47,9 @@ pub fn Report.of(
       and is_explanation(rows, covered, counts, chosen, threshold, has_percent)
   }
 
+  claim counts.is_of(counted)
+    and are_tiny_regions(result.tiny_regions, counts.regions.size, counts, threshold, has_percent)
+
   tally = Tally.of(counted, has_subtotals)
   figures = figures_of(tally, threshold)
   shares = percents_of(tally, figures, has_percent)
@@ -50,7 +57,26 @@ pub fn Report.of(
   table_rows = public_table(covered, tally.headings, tally.regions, figures, shares, has_subtotals)
   explanation_rows = explanation(covered, tally, figures, threshold, has_percent)
   prove shows_only_safe_counts(table_rows, counted, tally, threshold, has_percent)
-  Report { public_table: sheet.text_of(table_rows), explanation: sheet.text_of(explanation_rows) }
+  Report {
+    public_table: sheet.text_of(table_rows),
+    explanation: sheet.text_of(explanation_rows),
+    tiny_regions: tiny_regions(tally, threshold, has_percent),
+  }
+}
+
+fn tiny_regions(tally: Tally, threshold: Threshold, has_percent: Bool) -> List<Text> {
+  proved require has_shape(tally.rows(), tally.headings.size + 1, tally.regions.size + 1)
+  claim are_tiny_regions(result, tally.regions.size, tally, threshold, has_percent)
+
+  var names = List<Text>()
+  for column, region in tally.regions {
+    invariant are_tiny_regions(names, column, tally, threshold, has_percent)
+
+    total = tally.rows()[tally.headings.size][column]
+    if hiding.is_small(total, threshold) { names.push(region_title(region, has_percent)) }
+  }
+
+  names
 }
 
 fn figures_of(tally: Tally, threshold: Threshold) -> List<List<Figure>> {

@@ -111,6 +111,26 @@ pub spec fn is_true_table(tally: Tally, figures: [List<Figure>]) -> Bool {
   }
 }
 
+// True if these are the titles of just the columns before `end` whose total is small, in order.
+pub spec fn are_tiny_regions(
+  names: [Text],
+  end: Int,
+  tally: Tally,
+  threshold: Int,
+  has_percent: Bool,
+) -> Bool {
+  require has_shape(tally.rows(), tally.headings.size + 1, tally.regions.size + 1)
+  require 0 <= end <= tally.regions.size
+
+  totals = tally.rows()[tally.headings.size]
+  names.size == totals[..end].count(total => 0 < total < threshold) and every column in 0..end {
+    if 0 < totals[column] < threshold {
+      earlier = totals[..column].count(total => 0 < total < threshold)
+      earlier < names.size and names[earlier] == region_at(tally.regions, column, has_percent)
+    }
+  }
+}
+
 pub spec fn is_explanation(
   rows: [List<Text>],
   covered: Period,

@@ -456,6 +456,66 @@ test "the warnings name just the regions with a small total, a line each, in the
   })
 }
 
+// ## Quarters of single cases
+
+// One upheld case of spam in each of this many regions.
+fn singles(regions: Size) -> List<Group> {
+  List.filled_by(regions, n => group("spam", :upheld, "R{n}", 1))
+}
+
+fn expect_too_thin(arguments: Str) {
+  stderr = "figures: the quarter's cases are too thinly spread to publish\n"
+  expect run_command(arguments) == scenarios.CommandResult { exit_code: 4, stderr }
+  expect read_file("table.csv") is none and read_file("why.csv") is none
+}
+
+test "single cases are refused, from one less than the threshold" {
+  arguments = either_way()
+  (groups, threshold) = each(
+    (singles(5), ""),
+    (singles(4), ""),
+    (["a", "b", "c", "d"].map(reason => group(reason, :upheld, "North", 1)), ""),
+    (singles(9), " --threshold 10"),
+  )
+  with_complaints(complaints_in(groups), () => expect_too_thin(arguments + threshold))
+}
+
+test "fewer single cases than that are published, with a warning each" {
+  arguments = either_way()
+  (regions, threshold) = each((0, ""), (3, ""), (8, " --threshold 10"))
+  with_complaints(complaints_in(singles(regions)), () => {
+    stderr = singles(regions).map(single => warning_about(single.region)).join("")
+    expect run_command(arguments + threshold) == scenarios.CommandResult { stderr }
+    expect read_file("table.csv") is not none and read_file("why.csv") is not none
+  })
+}
+
+test "one plain cell of 2 is enough, and subtotals then show the quarter's total" {
+  arguments = either_way()
+  with_complaints(complaints_in(singles(5) + [group("spam", :upheld, "West", 2)]), () => {
+    expect run_command(arguments).exit_code == 0
+    expect read_file("table.csv") is some(saved)
+      and saved.ends_with(",total,all{",hidden".repeat(6)},7\n")
+  })
+}
+
+test "complaints that were merged are a single case" {
+  arguments = either_way()
+  twins = List.filled_by(4, n => complaint("twin{n}", "North", "upheld", merge("first")))
+  records = [complaint("first", "North", "upheld")] + twins + complaints_in(singles(3))
+  with_complaints(records, () => expect_too_thin(arguments))
+}
+
+test "a listing that's refused exits with 1, even if its cases are too thinly spread" {
+  arguments = either_way()
+  with_servers(() => {
+    stray = only_page([reversal("a1", "gone", "2027-01-05")])
+    set_peer_behavior("moderation", Behavior { body: only_page(complaints_in(singles(5))) })
+    set_peer_behavior("appeals", Behavior { body: each(stray, "") })
+    expect_refused(arguments, 1, "appeal")
+  })
+}
+
 // ## Saving
 
 test "whatever fails, a table is whole and explained, and running again finishes the job" {

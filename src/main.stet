@@ -12,6 +12,7 @@ import ./outputs
 import ./period { Period, Quarter }
 import ./report { Report }
 import ./servers { Servers }
+import ./spread
 
 // No file is saved until both servers' listings have been read to the end and accepted.
 claim before outputs.save(_, _, _) {
@@ -40,6 +41,9 @@ claim before Report.of(counted, covered, threshold, has_subtotals, has_percent) 
         and has_percent == options.percent
     }
 }
+
+// There's no report of a quarter that's too thinly spread, and so nothing to save.
+claim before Report.of(counted, _, threshold, _, _) { not spread.must_refuse(counted, threshold) }
 
 // That report is what's saved, and its two files aren't swapped.
 claim before outputs.save(report, table_file, explanation_file) {

@@ -1,4 +1,5 @@
 // These tests run the real main against two fake servers, on a simulated machine.
+import csv
 import server/scenarios {
   Behavior, FakeResponse, PeerRequest, Peers, check_concurrent, main_host, peer_address, read_file,
   run_command, write_file, set_peer, set_peer_behavior,
@@ -513,6 +514,26 @@ test "a listing that's refused exits with 1, even if its cases are too thinly sp
     set_peer_behavior("moderation", Behavior { body: only_page(complaints_in(singles(5))) })
     set_peer_behavior("appeals", Behavior { body: each(stray, "") })
     expect_refused(arguments, 1, "appeal")
+  })
+}
+
+// A reader knows that a hidden total is small, unless every count is 1. So there has to be room for
+// a 2 among the hidden plain cells, without making their total too large to be small.
+test "the first promise about totals never tells a reader that every hidden count is 1" (
+  drawn: List<(Reason, Decision, Region)>,
+  threshold: SmallThreshold,
+) {
+  // Half of the quarters have no two cases alike.
+  cases = if each(false, true) { drawn } else { Set.of(drawn).keys() }
+  groups = cases.map(((reason, decision, region)) => group(reason.name, decision, region.name, 1))
+  with_complaints(complaints_in(groups), () => {
+    run = run_command("{command} --subtotals --threshold {threshold}")
+    expect run.exit_code == if read_file("table.csv") is none { 4 } else { 0 }
+    saved = read_file("table.csv") else return
+    rows = csv.rows(saved, ',')[1..]
+    plain = rows.filter(row => row[2] != "total" and row[3] != "all")
+    hidden = plain.sum(row => row[4..row.size - 1].count(figure => figure == "hidden"))
+    if saved.ends_with(",hidden\n") { expect hidden + 1 < threshold }
   })
 }
 

@@ -14,6 +14,7 @@
    - The whole total column, if nothing in it is small, and each row of plain cells is all zeros or has one above 1.
 9. Every percentage that's given is the true one, rounded to the nearest tenth with a half going up. It tells a reader nothing new: it's the same in every table that fits the other columns.
 10. `--percent` changes no figure in the other columns.
+11. A quarter is refused as too thinly spread exactly when no plain cell is above 1 and its number of cases is at least the threshold less one. Neither file is then saved.
 
 ## Other rules
 - Hiding only has to keep out a reader who adds and subtracts. One who knows how the neighbors are chosen can sometimes work out the hidden counts.

@@ -26,7 +26,7 @@ why.csv has the true counts, and only its owner can read it:
     2026-Q4,2027-01-07T00:00:00Z,spam,dismissed,North,1,fewer than 5 cases
     2026-Q4,2027-01-07T00:00:00Z,spam,dismissed,South,5,protects the small count at spam / dismissed / North
 
-A file with other contents is never replaced, and it's safe to repeat a run that was interrupted. The exit code is 1 if a listing is unavailable, incomplete or inconsistent, 2 for a wrong option or setting, and 3 if a file couldn't be saved. Three million complaints take about 13 seconds and 1.6 GB of memory. Hiding takes longer the more cells there are: a few seconds for 3,000 regions and 40 reasons, and half a minute for 1,000 regions and 300 reasons.
+A file with other contents is never replaced, and it's safe to repeat a run that was interrupted. The exit code is 1 if a listing is unavailable, incomplete or inconsistent, 2 for a wrong option or setting, 3 if a file couldn't be saved, and 4 if the quarter's cases are [too thinly spread](#which-reader-is-kept-out) to publish. Three million complaints take about 13 seconds and 1.6 GB of memory. Hiding takes longer the more cells there are: a few seconds for 3,000 regions and 40 reasons, and half a minute for 1,000 regions and 300 reasons.
 
 ## Totals by reason and by decision
 
@@ -86,7 +86,9 @@ Hiding keeps out a reader who has one table, adds and subtracts its numbers, and
 | undecided | 6 | hidden (12) | hidden (1) | 19 |
 | total | 22 | 28 | 17 | 67 |
 
-Seven tables fit these numbers, but the other six would have had different cells hidden. It can take less work than that. With subtotals and the usual threshold, say that five or more plain cells are hidden, so the quarter's total isn't small. If that total is hidden too, the first promise about totals tells a reader that each of those cells is 1.
+Seven tables fit these numbers, but the other six would have had different cells hidden.
+
+A quarter of single cases would take less work than that. With subtotals, its total would be hidden, and the first promise about totals would tell a reader that each count is 1. So with subtotals or without, **a quarter is refused if no plain cell is above 1 and its number of cases is at least the threshold less one.** That's four or more with the usual threshold. Neither file is saved, and the exit code is 4.
 
 **Nor does it hide what a tiny region's zeros tell.** Say that Islet has one case, of abuse, which was upheld. Its column has `hidden` for `abuse,upheld`, and 0 for every other reason and decision. Anyone who knows that a neighbor was complained about learns why, and the outcome. So each run that succeeds warns of every region whose total is small:
 
@@ -121,6 +123,7 @@ The proofs start from the options and the servers' records as they were read, an
 Proved:
 - **The listings.** No file is saved until both have been accepted. One is only accepted if all its pages give the same `as_of` and `total`, `as_of` isn't before the cutoff, and it has `total` different records.
 - **The cases.** Complaints that were merged by the cutoff are one case. It has the quarter of the first of them, and the region and reason of the one that the others were merged into. Its decision is the latest decision or reversal on any of them, at or before the cutoff. One that was heard on appeal by then is never counted as undecided. Merges and appeals are refused exactly when they don't fit together, in the ways that NOTES.md lists.
+- **A thinly spread quarter.** Once its cases have been joined, a quarter is refused as too thinly spread exactly when the rule above says, and then no file is saved.
 - **The table.** Read back as CSV, it has only its labels, its figures and any percentages. Each figure is either the word `hidden`, or the true number of cases, and then that number isn't small. Every case has a row and a column.
 - **The percentages.** Each that's given is the true one, rounded to the nearest tenth with a half going up. It would be the same in every table that fits, so it gives no hidden count away. The option changes no figure in the other columns, nor which are hidden. A row whose reason has cases gets a percentage if none of that reason's totals is hidden. With subtotals, it's enough that its own total and the one that it's a share of are shown.
 - **The explanation.** Below its titles, it has one line for each hidden cell and no others. The line has the cell's labels, its true count and why it's hidden.

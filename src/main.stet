@@ -74,6 +74,7 @@ table Stage | exit_code: u8 {
   reading   | 1
   starting  | 2
   saving    | 3
+  judging   | 4
 }
 
 fn make_report(
@@ -95,10 +96,19 @@ fn make_report(
     fail Failure { stage: :reading, message: "the records don't fit together: {e}" }
   }
 
+  if spread.is_too_thin(counted, threshold) {
+    fail Failure {
+      stage: :judging,
+      message: "the quarter's cases are too thinly spread to publish",
+    }
+  }
+
   Report.of(counted, covered, threshold, has_subtotals, has_percent)
 }
 
 fn run(options: Options) {
+  claim (fails Failure { stage: :judging, .. })
+    == any cases.join(_, _, _) returned joined { spread.must_refuse(joined, options.threshold) }
   claim if succeeds {
     any outputs.save(report, _, _) returned _ { warn_of(report.tiny_regions) returned _ }
   }

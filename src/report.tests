@@ -240,18 +240,6 @@ test "a decision's small total takes just one other with it" {
     == ["total,upheld,40", "total,dismissed,hidden", "total,undecided,hidden"]
 }
 
-test "five regions with one case each hide even the quarter's total" {
-  groups = ["A", "B", "C", "D", "E"].map(region => ("spam", Decision.upheld, region, 1))
-  (hidden, zeros) = (",hidden".repeat(6), ",0".repeat(6))
-  expect lines_of(report_of(groups, has_subtotals: true).public_table)
-    == ["spam", "total"].flat_map(reason => [
-      "{reason},upheld{hidden}",
-      "{reason},dismissed{zeros}",
-      "{reason},undecided{zeros}",
-      "{reason},all{hidden}",
-    ])
-}
-
 test "a reason named total can be told from the totals" {
   report = report_of([("total", :upheld, "North", 9)], has_subtotals: true)
   expect lines_of(report.explanation) == []

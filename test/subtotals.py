@@ -26,7 +26,7 @@ def skewed(labels):
     return labels[int(len(labels) * rng.random() ** 3)]
 
 
-def publish(name, cases):
+def run(name, cases):
     listings["/cases"] = [
         {
             "id": f"c{number}",
@@ -39,11 +39,15 @@ def publish(name, cases):
     ]
     arguments = f"2026-Q4 --cutoff 2027-01-07T00:00:00Z --subtotals --public {name}.csv --private why-{name}.csv"
     before = os.times().children_user
-    subprocess.run([os.environ["PROGRAM"], *arguments.split()], env=environment, check=True)
+    exit_code = subprocess.run([os.environ["PROGRAM"], *arguments.split()], env=environment).returncode
     seconds = os.times().children_user - before
     print(f"{name} took {seconds:.1f} s")
     assert seconds < 60
+    return exit_code
 
+
+def publish(name, cases):
+    assert run(name, cases) == 0
     with open(f"{name}.csv", encoding="utf-8-sig") as table, open(f"why-{name}.csv", encoding="utf-8-sig") as why:
         return list(csv.reader(table)), list(csv.reader(why))[1:]
 
@@ -91,7 +95,8 @@ for file in ["{}.csv", "why-{}.csv"]:
 neighbors = check("all-small", [cell for cell in PLAIN for _ in range(rng.randint(1, 4))])
 assert not [cell for cell in neighbors if cell[2] == "total"]
 
-assert ("total", "all", "total") in check("all-ones", PLAIN)
+assert run("all-ones", PLAIN) == 4
+assert not os.path.exists("all-ones.csv") and not os.path.exists("why-all-ones.csv")
 
 # This is among the slowest, since every search has to find the one case that can be moved.
 assert ("total", "all", "total") not in check("one-two", PLAIN + PLAIN[-1:])

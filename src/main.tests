@@ -1,5 +1,7 @@
 // These tests run the real main against two fake servers, on a simulated machine.
 import csv
+import file_details
+import io
 import server/scenarios {
   Behavior, FakeResponse, PeerRequest, Peers, check_concurrent, main_host, peer_address, read_file,
   run_command, write_file, set_peer, set_peer_behavior,
@@ -635,6 +637,48 @@ test "the two files may have one name in different folders" {
 
 test "no table is published if its explanation can't be saved" {
   with_servers(() => expect_refused(command.replace("why.csv", "missing/why.csv"), 3, "missing"))
+}
+
+// ## Who can read the explanation
+
+fn mode_of(file: Path) -> Int? {
+  main_host().run_function(() => file_details.metadata(file, follow: true)?.mode)
+}
+
+fn set_mode(file: Path, mode: Int) {
+  main_host().run_function(() => file_details.chmod(file, mode))
+}
+
+fn forty_ten_and_two() -> List<Text> {
+  complaints_in([
+    group("spam", :upheld, "North", 40),
+    group("spam", :dismissed, "North", 10),
+    group("spam", :undecided, "North", 2),
+  ])
+}
+
+test "an explanation that's already there is made private, whether or not its table is" {
+  (arguments, has_table) = (either_way(), each(true, false))
+  with_complaints(forty_ten_and_two(), () => {
+    expect run_command(arguments).exit_code == 0
+    saved = (read_file("table.csv"), read_file("why.csv"))
+    set_mode("why.csv", 0o644)
+    if not has_table { main_host().run_function(() => io.remove("table.csv")) }
+
+    expect run_command(arguments) == scenarios.CommandResult {}
+    expect (read_file("table.csv"), read_file("why.csv")) == saved
+    expect mode_of("why.csv") == 0o600
+  })
+}
+
+test "an explanation with other contents keeps its permissions" {
+  arguments = either_way()
+  with_complaints(forty_ten_and_two(), () => {
+    write_file("why.csv", "earlier")
+    set_mode("why.csv", 0o644)
+    expect run_command(arguments).exit_code == 3
+    expect read_file("why.csv") == "earlier" and mode_of("why.csv") == 0o644
+  })
 }
 
 // ## Starting

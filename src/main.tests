@@ -681,6 +681,55 @@ test "an explanation with other contents keeps its permissions" {
   })
 }
 
+fn is_private(file: Path) -> Bool { mode_of(file) is some(mode) and (mode & 0o077) == 0 }
+
+type Found = nothing | copy_of_it | link_to_copy
+type Mode = Int where 0o400 <= it <= 0o777
+
+fn leave_explanation(found: Found, mode: Mode) {
+  file: Path = match found {
+    :nothing => return
+    :copy_of_it => "why.csv"
+    :link_to_copy => "copy.csv"
+  }
+
+  main_host().run_function(() => {
+    io.save(file, expected_explanation)
+    file_details.chmod(file, mode)
+    io.sync(file)
+    if found == :link_to_copy { file_details.make_symlink(file, "why.csv") }
+  })
+}
+
+test "whatever was there, the explanation ends up private, or there's a warning if it can't" (
+  found: Found,
+  mode: Mode,
+  disk_ignores_modes: Bool,
+) {
+  with_servers(() => {
+    if disk_ignores_modes {
+      main_host().edit_disk(disk => disk.fixed_mode = mode | 0o644)
+    }
+
+    leave_explanation(found, mode)
+    run = run_command(command)
+    expect run.exit_code == 0 and read_file("table.csv") == expected_table
+    expect main_host().run_function(() => io.read_text("why.csv")) == expected_explanation
+    expect is_private("why.csv") != disk_ignores_modes
+    expect run.stderr.contains("why.csv") == disk_ignores_modes
+  })
+}
+
+test "whatever fails, no table is saved until its explanation is private, or there's a warning" {
+  with_servers(() => {
+    leave_explanation(:copy_of_it, 0o644)
+    run = simulate(() => run_command(command))
+    if run.exit_code == 0 or read_file("table.csv") is not none {
+      expect is_private("why.csv") or run.stderr.contains("warning")
+    }
+  })
+}
+
 // ## Starting
 
 test "a wrong quarter, cutoff or threshold is refused" {

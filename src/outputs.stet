@@ -1,6 +1,7 @@
 // Saves a report's two files. Neither is ever replaced, since two versions of a table can give away
 // each other's hidden counts. A file that already has the right contents counts as saved, so that
 // an interrupted run can be repeated.
+import file_details
 import io
 import unicode
 import ./report { Report }
@@ -99,6 +100,15 @@ fn save_explanation(file: Path, explanation: Str) {
   claim if succeeds {
     io.save_new_private(file, explanation.bytes, _) returned _
       or confirm_saved(file, explanation) returned _
+  }
+
+  // Only its owner can read it, or there has been a warning. save_new_private gives its own.
+  claim if succeeds {
+    io.save_new_private(file, _, _) returned _
+      or Log.line called
+      or any file_details.metadata(path, follows) returned found {
+        path == file and follows and found is some(details) and (details.mode & 0o077) == 0
+      }
   }
 
   io.save_new_private(file, explanation) catch io.Error { reason: :exists, .. } {

@@ -15,6 +15,7 @@
 9. Every percentage that's given is the true one, rounded to the nearest tenth with a half going up. It tells a reader nothing new: it's the same in every table that fits the other columns.
 10. `--percent` changes no figure in the other columns.
 11. A quarter is refused as too thinly spread exactly when no plain cell is above 1 and its number of cases is at least the threshold less one. Neither file is then saved.
+12. After a run succeeds, only its owner can read the explanation, or there has been a warning.
 
 ## Other rules
 - Hiding only has to keep out a reader who adds and subtracts. One who knows how the neighbors are chosen can sometimes work out the hidden counts.
@@ -43,5 +44,6 @@
 - A page is tried up to four times, for 60 seconds each, and may be up to 1 GiB. It's tried again after a lost or late response, or a 429, 502, 503 or 504, but not after a 500, nor once a server has been failing often for 10 to 20 seconds.
 - Both files begin with a byte-order mark. A label that a spreadsheet would run as a formula gets a `'` before it.
 - `--public` and `--private` can't lead to one file, by any spelling or link. On any disk, they're refused if the last names in which they differ only differ in case. Neither can be a pipe, a device or a folder.
-- On a disk that ignores permissions, such as FAT, others may be able to read the explanation. It's still saved, with a warning.
+- An explanation that's already there with the right contents gets mode 600 before the table is saved, unless nobody but its owner has any access to it. If `--private` is a link, that goes for the file that it leads to. A file with other contents keeps its permissions.
+- Others may be able to read the explanation on a disk that ignores permissions, such as FAT, or if it was already there and its permissions can't be changed. The run goes on, with a warning.
 - If saving the table fails, its explanation may be left without it.

@@ -26,7 +26,7 @@ why.csv has the true counts, and only its owner can read it:
     2026-Q4,2027-01-07T00:00:00Z,spam,dismissed,North,1,fewer than 5 cases
     2026-Q4,2027-01-07T00:00:00Z,spam,dismissed,South,5,protects the small count at spam / dismissed / North
 
-A file with other contents is never replaced, and it's safe to repeat a run that was interrupted. The exit code is 1 if a listing is unavailable, incomplete or inconsistent, 2 for a wrong option or setting, 3 if a file couldn't be saved, and 4 if the quarter's cases are [too thinly spread](#which-reader-is-kept-out) to publish. Three million complaints take about 13 seconds and 1.6 GB of memory. Hiding takes longer the more cells there are: a few seconds for 3,000 regions and 40 reasons, and half a minute for 1,000 regions and 300 reasons.
+A file with other contents is never replaced, and it's safe to repeat a run that was interrupted. An explanation that's already there with the right contents is made private, and there's a warning if it can't be. The exit code is 1 if a listing is unavailable, incomplete or inconsistent, 2 for a wrong option or setting, 3 if a file couldn't be saved, and 4 if the quarter's cases are [too thinly spread](#which-reader-is-kept-out) to publish. Three million complaints take about 13 seconds and 1.6 GB of memory. Hiding takes longer the more cells there are: a few seconds for 3,000 regions and 40 reasons, and half a minute for 1,000 regions and 300 reasons.
 
 ## Totals by reason and by decision
 
@@ -129,7 +129,7 @@ Proved:
 - **The explanation.** Below its titles, it has one line for each hidden cell and no others. The line has the cell's labels, its true count and why it's hidden.
 - **The tiny regions.** Those that a successful run picks to warn of are just the regions whose total is small, in the columns' order. Writing the warnings is only tested.
 - **The options.** The quarter, cutoff, threshold, `--subtotals` and `--percent` are used as they were read, and the cutoff isn't before the quarter's end. The table and the explanation each go to the file that was named for them.
-- **The files.** The table is only saved after its explanation, and saving only succeeds once each file has been written, or found with the right contents. The explanation is written so that only its owner can read it, on a disk that keeps permissions. **One that's already there keeps its permissions, even if others can read it.** It's only removed if it turned out to be in the table's place, and then no table is saved.
+- **The files.** The table is only saved after its explanation, and saving only succeeds once each file has been written, or found with the right contents. A new explanation is written so that only its owner can read it, on a disk that keeps permissions. New or not, it's seen to be private before the table is saved, or else there's a warning. No other file's permissions are changed, nor those of one with other contents. The explanation is only removed if it turned out to be in the table's place, and then no table is saved.
 
 The search for cells to hide isn't proved, so its answer is checked on every run. If a check failed, the command would stop with exit code 101 and save nothing. It's proved that in a table of any size which passes:
 - **No hidden count can be worked out.** For each, another table fits that has a different count there. The same goes for a reason's small count, in one region or in all, with its three decisions added together.
@@ -152,4 +152,5 @@ Only tested:
 - Asking for each page, reading its JSON, and that a whole listing is accepted with the records that were sent. Each server is tried with a listing that's old, and with each page damaged or changed.
 - That only the labels with a case appear, that the reasons are in order, that no two columns or rows have one name, and that a label can't run as a formula.
 - That a file is never replaced, and that two names for one file are refused, even on a disk that ignores case.
+- That an explanation which is already there does get mode 600 where it can, and what the warning says where it can't.
 - What's left after network faults, kills, power cuts and two runs at once, in simulation.

@@ -45,6 +45,16 @@ pub fn save(report: Report, table_file: Path, explanation_file: Path) {
 
   claim if io.remove called { fails and io.save_new never called }
 
+  // Permissions only change to shut others out of an explanation that has the right contents.
+  claim before file_details.chmod(target, mode) {
+    mode == 0o600
+      and (io.save_new_private(explanation_file, report.explanation.bytes, _) returned _
+        or confirm_saved(explanation_file, report.explanation) returned _)
+      and any file_details.resolve_link(named) returned resolved {
+        named == explanation_file and resolved == target
+      }
+  }
+
   // Only a regular file is read, since a pipe or a device may never end.
   claim before io.read(file, _) {
     any io.stat(path) returned found { path == file and found?.kind == :file }
@@ -54,7 +64,9 @@ pub fn save(report: Report, table_file: Path, explanation_file: Path) {
     files.read,
     io.save_new,
     io.save_new_private,
+    io.sync,
     io.sync_parent,
+    file_details.chmod,
     io.remove,
   ]
 
@@ -102,18 +114,34 @@ fn save_explanation(file: Path, explanation: Str) {
       or confirm_saved(file, explanation) returned _
   }
 
-  // Only its owner can read it, or there has been a warning. save_new_private gives its own.
+  // Only its owner can read it, or there has been a warning.
   claim if succeeds {
-    io.save_new_private(file, _, _) returned _
-      or Log.line called
-      or any file_details.metadata(path, follows) returned found {
-        path == file and follows and found is some(details) and (details.mode & 0o077) == 0
-      }
+    Log.line called or any file_details.metadata(path, follows) returned found {
+      path == file and follows and found is some(details) and (details.mode & 0o077) == 0
+    }
   }
 
   io.save_new_private(file, explanation) catch io.Error { reason: :exists, .. } {
     confirm_saved(file, explanation)
   }
+
+  // Even a new file isn't private on a disk that ignores permissions.
+  is_done = make_private(file) catch _ { false }
+  if not is_done {
+    Log.line("figures: warning: can't make {file} private, so others may be able to read it")
+  }
+}
+
+// Returns false if the disk took the change and ignored it.
+fn make_private(file: Path) -> Bool {
+  // The file was read through any link that the user named, and chmod wouldn't follow one.
+  if not is_private(file) { file_details.chmod(file_details.resolve_link(file), 0o600) }
+  io.sync(file)  // Otherwise a power cut could keep the table, and lose the new permissions.
+  is_private(file)
+}
+
+fn is_private(file: Path) -> Bool {
+  file_details.metadata(file, follow: true) is some(details) and (details.mode & 0o077) == 0
 }
 
 fn confirm_saved(file: Path, contents: Str) {

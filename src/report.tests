@@ -86,6 +86,26 @@ test "a region named total can be told from the totals" {
   expect csv.rows(report.explanation, ',')[1..3].map(line => line[4]) == ["North", "total (region)"]
 }
 
+test "a reason named total doesn't read like the quarter's totals" {
+  groups: List<(Str, Decision, Str, Int)> = [
+    ("spam", :upheld, "North", 20),
+    ("total", :upheld, "North", 9),
+  ]
+  expect lines_of(report_of(groups + [("total", :dismissed, "North", 6)]).public_table) == [
+    "spam,upheld,20,20",
+    "spam,dismissed,0,0",
+    "spam,undecided,0,0",
+    "total (reason),upheld,9,9",
+    "total (reason),dismissed,6,6",
+    "total (reason),undecided,0,0",
+    "total,all,35,35",
+  ]
+  expect lines_of(report_of(groups + [("total", :dismissed, "North", 2)]).explanation)
+    .has("total (reason),dismissed,North,2,fewer than 5 cases")
+  expect lines_of(report_of([("total (reason)", :upheld, "North", 9)]).public_table)[0]
+    == "total (reason) (reason),upheld,9,9"
+}
+
 const awkward: [Str; 14] = [
   "quarter",
   "cutoff",

@@ -33,7 +33,7 @@ pub fn Report.of(
   // percentages are true of the cases, and of every other table that fits the figures.
   claim any rows: List<List<Text>> {
     sheet.reads_as(result.public_table, rows)
-      and is_table(rows, covered, counts.headings, counts.regions, chosen, given, has_subtotals)
+      and is_table(rows, covered, counts.headings, counts.regions, chosen, given)
       and shows_only_safe_counts(rows, counted, counts, threshold, has_percent)
       and (given is not none) == has_percent
       and if given is some(column) {
@@ -123,7 +123,7 @@ fn public_table(
   shares: [Percent?]?,
   has_subtotals: Bool,
 ) -> List<List<Text>> {
-  claim is_table(result, covered, headings, regions, figures, shares, has_subtotals)
+  claim is_table(result, covered, headings, regions, figures, shares)
   claim every row in result { row.size > 0 }
 
   has_percent = shares is not none
@@ -131,7 +131,7 @@ fn public_table(
   if has_percent { top.push("percent") }
   var rows: List<List<Text>> = [top]
   for row, line in figures {
-    invariant is_table(rows, covered, headings, regions, figures[..row], shares, has_subtotals)
+    invariant is_table(rows, covered, headings, regions, figures[..row], shares)
     invariant every each in rows { each.size > 0 }
 
     var cells =

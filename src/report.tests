@@ -145,6 +145,23 @@ test "every column, row and hidden cell has a name of its own" (picks: List<(Pic
   }
 }
 
+test "whatever the names and options, a row whose reason reads total counts every reason's cases" (
+  picks: List<(Pick, Decision, Pick)>,
+) {
+  groups = picks.map(((reason, decision, region)) => {
+    (awkward[reason], decision, awkward[region], 1 + region % 7)
+  })
+
+  report = report_of(groups, each(false, true), each(false, true))
+  lines = csv.rows(report.public_table, ',')
+  last = lines[0].find("total") else panic("there's a total column")
+  for line in lines[1..] {
+    if line[2] != "total" or line[last] == "hidden" { continue }
+    of_row = groups.filter(group => line[3] == "all" or line[3] == group.1.name)
+    expect line[last] == "{of_row.sum(group => group.3)}"
+  }
+}
+
 // ## A reader who wants the count for one region and reason, whatever was decided
 
 // Takes the other reasons' figures away from a column's total. Returns none if any is hidden.

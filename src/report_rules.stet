@@ -10,7 +10,6 @@ pub spec fn is_table(
   regions: [Label],
   figures: [List<Figure>],
   shares: [Percent?]?,
-  has_subtotals: Bool,
 ) -> Bool {
   has_percent = shares is not none
   rows.size == 1 + figures.size
@@ -22,7 +21,7 @@ pub spec fn is_table(
     and (if has_percent { rows[0][5 + regions.size] == "percent" })
     and every row, line in figures {
       rows[1 + row].size == 4 + line.size + percent_columns(has_percent)
-        and has_heading(rows[1 + row], covered, headings, row, has_subtotals)
+        and has_heading(rows[1 + row], covered, headings, row)
         and (if shares is some(column) {
           row < column.size and rows[1 + row][4 + line.size] == percent_text(column[row])
         })
@@ -185,7 +184,7 @@ pub spec fn explains(
 ) -> Bool {
   opaque
   entry.size == 7
-    and has_heading(entry, covered, tally.headings, row, tally.has_subtotals())
+    and has_heading(entry, covered, tally.headings, row)
     and entry[4] == region_at(tally.regions, column, has_percent)
     and 0 <= row < tally.rows().size
     and 0 <= column < tally.rows()[row].size
@@ -193,7 +192,7 @@ pub spec fn explains(
     and entry[6] == match why {
       :small => "fewer than " + signed_decimal(threshold) + " cases"
       :protects(small) => "protects the small count at "
-        + reason_at(tally.headings, small.row, tally.has_subtotals())
+        + reason_at(tally.headings, small.row)
         + " / "
         + decision_at(tally.headings, small.row)
         + " / "
@@ -201,23 +200,20 @@ pub spec fn explains(
     }
 }
 
-pub spec fn has_heading(
-  cells: [Text],
-  covered: Period,
-  headings: [Heading],
-  row: Int,
-  has_subtotals: Bool,
-) -> Bool {
+pub spec fn has_heading(cells: [Text], covered: Period, headings: [Heading], row: Int) -> Bool {
   cells.size >= 4
     and cells[0] == "{covered.quarter}"
     and cells[1] == "{time.Timestamp.of(covered.cutoff)}"
-    and cells[2] == reason_at(headings, row, has_subtotals)
+    and cells[2] == reason_at(headings, row)
     and cells[3] == decision_at(headings, row)
 }
 
-pub spec fn reason_at(headings: [Heading], row: Int, has_subtotals: Bool) -> [u8] {
+pub spec fn reason_at(headings: [Heading], row: Int) -> [u8] {
+  // Only the quarter's own totals read as such.
+  claim (result == "total") == (headings.get(row)?.reason is none)
+
   reason = headings.get(row)?.reason else return "total"
-  is_marked = has_subtotals and (reason == "total" or reason.ends_with(" (reason)"))
+  is_marked = reason == "total" or reason.ends_with(" (reason)")
   if is_marked { reason + " (reason)" } else { reason }
 }
 

@@ -36,7 +36,7 @@
 - A record with an unknown field, or a blank region or reason, is refused. One from any quarter stops the run, until the server mends it.
 - Only the regions and reasons that have a case in the quarter appear. They're matched and sorted by the exact bytes that were sent, so `North` and `north` each get a column, and so do two encodings of `Québec`.
 - A region that's named like another column, such as `total`, is written as `total (region)` in both files. That goes for `percent` only with `--percent`. One whose name already ends in ` (region)` gets another.
-- With subtotals, a reason named `total` is written as `total (reason)` in both files, and one whose name already ends in ` (reason)` gets another.
+- A reason named `total` is written as `total (reason)` in both files, and one whose name already ends in ` (reason)` gets another.
 - A very small count is from 1 to 4, unless `--threshold` says otherwise. The threshold is at least 3. A zero is shown.
 - Without subtotals, for each small cell in turn, the neighbors are chosen to hide the fewest totals, then the fewest cells, then the fewest cases. Where a reason's count in a column is small, its top cell that isn't zero takes a neighbor from outside the reason's rows, and the explanation names that cell. The table as a whole may hide more than the least that's possible.
 - With subtotals, what matters most to keep shown is the quarter's total, then the decisions' totals, the reasons' totals, the rest of the total column, the regions' totals, the other subtotals, and last the plain cells. Any number of later ones are hidden to spare an earlier one. The table may hide more than the least that's possible.

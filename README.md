@@ -26,6 +26,8 @@ why.csv has the true counts, and only its owner can read it:
     2026-Q4,2027-01-07T00:00:00Z,spam,dismissed,North,1,fewer than 5 cases
     2026-Q4,2027-01-07T00:00:00Z,spam,dismissed,South,5,protects the small count at spam / dismissed / North
 
+A reason named `total` is written as `total (reason)` in both files, and a region named `total` as `total (region)`.
+
 A file with other contents is never replaced, and it's safe to repeat a run that was interrupted. An explanation that's already there with the right contents is made private, and there's a warning if it can't be. The exit code is 1 if a listing is unavailable, incomplete or inconsistent, 2 for a wrong option or setting, 3 if a file couldn't be saved, and 4 if the quarter's cases are [too thinly spread](#which-reader-is-kept-out) to publish. Three million complaints take about 13 seconds and 1.6 GB of memory. Hiding takes longer the more cells there are: a few seconds for 3,000 regions and 40 reasons, and half a minute for 1,000 regions and 300 reasons.
 
 ## Totals by reason and by decision
@@ -42,7 +44,7 @@ A file with other contents is never replaced, and it's safe to repeat a run that
     2026-Q4,2027-01-07T00:00:00Z,total,undecided,0,0,0
     2026-Q4,2027-01-07T00:00:00Z,total,all,6,10,16
 
-The new figures are hidden and explained like the others. A reason named `total` is written as `total (reason)`.
+The new figures are hidden and explained like the others.
 
 A plain cell is one reason, one decision and one region. Where there's a choice, plain cells are hidden before totals, and NOTES.md has the whole order. These are always shown:
 1. The quarter's total, unless it's small or no plain cell is above 1.
@@ -124,7 +126,7 @@ Proved:
 - **The listings.** No file is saved until both have been accepted. One is only accepted if all its pages give the same `as_of` and `total`, `as_of` isn't before the cutoff, and it has `total` different records.
 - **The cases.** Complaints that were merged by the cutoff are one case. It has the quarter of the first of them, and the region and reason of the one that the others were merged into. Its decision is the latest decision or reversal on any of them, at or before the cutoff. One that was heard on appeal by then is never counted as undecided. Merges and appeals are refused exactly when they don't fit together, in the ways that NOTES.md lists.
 - **A thinly spread quarter.** Once its cases have been joined, a quarter is refused as too thinly spread exactly when the rule above says, and then no file is saved.
-- **The table.** Read back as CSV, it has only its labels, its figures and any percentages. Each figure is either the word `hidden`, or the true number of cases, and then that number isn't small. Every case has a row and a column.
+- **The table.** Read back as CSV, it has only its labels, its figures and any percentages. Each figure is either the word `hidden`, or the true number of cases, and then that number isn't small. Every case has a row and a column, and no reason is written as `total`.
 - **The percentages.** Each that's given is the true one, rounded to the nearest tenth with a half going up. It would be the same in every table that fits, so it gives no hidden count away. The option changes no figure in the other columns, nor which are hidden. A row whose reason has cases gets a percentage if none of that reason's totals is hidden. With subtotals, it's enough that its own total and the one that it's a share of are shown.
 - **The explanation.** Below its titles, it has one line for each hidden cell and no others. The line has the cell's labels, its true count and why it's hidden.
 - **The tiny regions.** Those that a successful run picks to warn of are just the regions whose total is small, in the columns' order. Writing the warnings is only tested.

@@ -54,7 +54,7 @@ pub fn Report.of(
   figures = figures_of(tally, threshold)
   shares = percents_of(tally, figures, has_percent)
   proof percents_are_true(shares else [], counted, tally, figures)
-  table_rows = public_table(covered, tally.headings, tally.regions, figures, shares, has_subtotals)
+  table_rows = public_table(covered, tally.headings, tally.regions, figures, shares)
   explanation_rows = explanation(covered, tally, figures, threshold, has_percent)
   prove shows_only_safe_counts(table_rows, counted, tally, threshold, has_percent)
   Report {
@@ -121,7 +121,6 @@ fn public_table(
   regions: [Label],
   figures: [List<Figure>],
   shares: [Percent?]?,
-  has_subtotals: Bool,
 ) -> List<List<Text>> {
   claim is_table(result, covered, headings, regions, figures, shares)
   claim every row in result { row.size > 0 }
@@ -134,8 +133,7 @@ fn public_table(
     invariant is_table(rows, covered, headings, regions, figures[..row], shares)
     invariant every each in rows { each.size > 0 }
 
-    var cells =
-      heading(covered, headings, row, has_subtotals) + line.map(figure => public_text(figure))
+    var cells = heading(covered, headings, row) + line.map(figure => public_text(figure))
     if shares is some(column) { cells.push(column[row]?.text() else "n/a") }
     rows.push(cells)
   }
@@ -183,7 +181,7 @@ fn explanation(
       invariant explains_row(rows, row, line[..column], covered, tally, threshold, has_percent)
 
       :hidden(why) = figure else continue
-      entry = heading(covered, tally.headings, row, tally.has_subtotals()) + [
+      entry = heading(covered, tally.headings, row) + [
         region_name(tally, column, has_percent),
         "{tally.rows()[row][column]}",
         explained(why, tally, threshold, has_percent),
@@ -200,7 +198,7 @@ fn explained(why: Why, tally: Tally, threshold: Threshold, has_percent: Bool) ->
   match why {
     :small => "fewer than {threshold} cases"
     :protects(cell) => {
-      (reason, decision) = row_names(tally.headings, cell.row, tally.has_subtotals())
+      (reason, decision) = row_names(tally.headings, cell.row)
       region = region_name(tally, cell.column, has_percent)
       "protects the small count at {reason} / {decision} / {region}"
     }
@@ -209,20 +207,19 @@ fn explained(why: Why, tally: Tally, threshold: Threshold, has_percent: Bool) ->
 
 fn titles() -> List<Text> { ["quarter", "cutoff", "reason", "decision"] }
 
-fn heading(covered: Period, headings: [Heading], row: Size, has_subtotals: Bool) -> List<Text> {
-  (reason, decision) = row_names(headings, row, has_subtotals)
+fn heading(covered: Period, headings: [Heading], row: Size) -> List<Text> {
+  (reason, decision) = row_names(headings, row)
   ["{covered.quarter}", "{time.Timestamp.of(covered.cutoff)}", "{reason}", "{decision}"]
 }
 
-fn row_names(headings: [Heading], row: Size, has_subtotals: Bool) -> (Text, Str) {
+fn row_names(headings: [Heading], row: Size) -> (Text, Str) {
   if row == headings.size { return ("total", "all") }
   decision = headings[row].decision?.name else "all"
   reason = headings[row].reason else return ("total", decision)
-  (if has_subtotals { reason_title(reason) } else { "{reason}" }, decision)
+  (reason_title(reason), decision)
 }
 
-// With subtotals, a reason named total would have the same rows as the totals, so it's marked as a
-// region is.
+// A reason named total would read like the quarter's totals, so it's marked as a region is.
 fn reason_title(reason: Str) -> Text {
   if reason == "total" or reason.ends_with(" (reason)") { "{reason} (reason)" } else { "{reason}" }
 }

@@ -288,16 +288,14 @@ test "a reason named total can be told from the totals" {
   ])
 }
 
-test "a reason is marked in both files, only with subtotals, and is sorted by the name that was sent" {
+test "a reason is marked in both files, with subtotals or without, and is sorted by the name that was sent" {
   groups: List<(Str, Decision, Str, Int)> = [
     ("total (reason)", :upheld, "North", 9),
     ("total !", :dismissed, "North", 20),
     ("total", :upheld, "North", 2),
   ]
-  (has_subtotals, names) = each(
-    (true, ["total (reason)", "total !", "total (reason) (reason)", "total"]),
-    (false, ["total", "total !", "total (reason)", "total"]),
-  )
+  has_subtotals = each(true, false)
+  names = ["total (reason)", "total !", "total (reason) (reason)", "total"]
   report = report_of(groups, has_subtotals)
   var reasons = csv.rows(report.public_table, ',')[1..].map(line => line[2])
   reasons.dedup()

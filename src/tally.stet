@@ -61,7 +61,7 @@ pub fn Tally.of(counted: [Case], has_subtotals: Bool = false) -> Tally {
   tally
 }
 
-pub fn Tally.has_subtotals(self) -> Bool { @counts is :with_subtotals(_) }
+pub spec fn Tally.has_subtotals(self) -> Bool { @counts is :with_subtotals(_) }
 
 pub fn Tally.rows(self) -> [List<Size>] {
   match @counts {

@@ -1,3 +1,4 @@
+import random
 import ./grids { grid_of }
 
 // Draws the loop through the top left cell, when the cells under 5 are hidden already.
@@ -47,7 +48,7 @@ test "a loop that has to hide a group's sum leaves the group, though a cheaper o
 fn price(cells: [Cell], grid: Grid, is_hidden: [List<Bool>]) -> (Int, Int, Int) {
   added = cells.filter(cell => not is_hidden[cell.row][cell.column])
   (
-    added.count(cell => cell.row == 2 or cell.column == 3),
+    added.count(cell => cell.row == grid.height - 1 or cell.column == grid.width - 1),
     added.size,
     added.sum(cell => grid.count(cell)),
   )
@@ -93,5 +94,72 @@ test "no other way to protect a cell costs less" (
       expect price(found, grid, is_hidden)
         == ways.filter(way => way.has(cell)).map(way => price(way, grid, is_hidden)).min()
     }
+  }
+}
+
+// ## A model for larger tables, which tries every turn until no line can be reached more cheaply
+
+// Returns the least price of a loop in which this cell has this change.
+fn least_price(
+  small: Cell,
+  change: Int,
+  grid: Grid,
+  is_hidden: [List<Bool>],
+  hides_sum: Bool,
+) -> (Int, Int, Int)? {
+  if grid.count(small) + change == 0 { return none }
+  (first, last) = lines_of(small, change, grid)
+  var prices = List<(Int, Int, Int)?>.filled(grid.height + grid.width, none)
+  prices[last] = (0, 0, 0)
+  loop {
+    before = copy prices
+    for row, line in grid.counts {
+      for column, count in line {
+        is_in_sum = column == small.column and grid.are_grouped(row, small.row)
+        if is_in_sum and (hides_sum or row == small.row) { continue }
+        for step in [1, -1] {
+          if count == 0 or count + step == 0 { continue }
+          (from, to) = lines_of(Cell { row, column }, step, grid)
+          (totals, cells, cases) = prices[from] else continue
+          (more_totals, more_cells, more_cases) = price([Cell { row, column }], grid, is_hidden)
+          sum = (totals + more_totals, cells + more_cells, cases + more_cases)
+          prices[to] = min(sum, prices[to] else sum)
+        }
+      }
+    }
+
+    if prices == before { return prices[first] }
+  }
+}
+
+// Returns the line that a loop leaves to make this change, and the one that it goes on to.
+fn lines_of(cell: Cell, change: Int, grid: Grid) -> (Size, Size) {
+  (row, column) = (cell.row, grid.height + cell.column)
+  sign = if (cell.row == grid.height - 1) == (cell.column == grid.width - 1) { 1 } else { -1 }
+  if change == sign { (row, column) } else { (column, row) }
+}
+
+type Side = Size where 1 <= it <= 12
+
+test "nor does any loop cost less in a larger table, however many of its counts are 1" (
+  seed: Int,
+  height: Side,
+  width: Side,
+  hides_sum: Bool,
+) {
+  var rng = random.new(seed)
+  (zeros, ones, shown) = (rng.below(90), rng.below(101), rng.below(101))
+  counts = List.filled_by(height, _ => List.filled_by(width, _ => {
+    if rng.below(100) < zeros { 0 } else if rng.below(100) < ones { 1 } else { 2 + rng.below(8) }
+  }))
+
+  grid = grid_of(counts, rows_per_group: 3)
+  is_hidden = grid.counts.map(line => line.map(count => count == 1 or rng.below(100) >= shown))
+  for _ in 0..20 {
+    cell = Cell { row: rng.below(grid.height), column: rng.below(grid.width) }
+    if grid.count(cell) == 0 or not is_hidden[cell.row][cell.column] { continue }
+    found = cheapest_through(cell, grid, is_hidden, hides_sum).map(step => step.cell)
+    expect price(found, grid, is_hidden)
+      == [1, -1].filter_map(change => least_price(cell, change, grid, is_hidden, hides_sum)).min()
   }
 }

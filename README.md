@@ -28,7 +28,17 @@ why.csv has the true counts, and only its owner can read it:
 
 A reason named `total` is written as `total (reason)` in both files, and a region named `total` as `total (region)`.
 
-A file with other contents is never replaced, and it's safe to repeat a run that was interrupted. An explanation that's already there with the right contents is made private, and there's a warning if it can't be. The exit code is 1 if a listing is unavailable, incomplete or inconsistent, 2 for a wrong option or setting, 3 if a file couldn't be saved, and 4 if the quarter's cases are [too thinly spread](#which-reader-is-kept-out) to publish. Three million complaints take about 13 seconds and 1.6 GB of memory. Hiding takes longer the more cells there are: a few seconds for 3,000 regions and 40 reasons, and half a minute for 1,000 regions and 300 reasons.
+A file with other contents is never replaced, and it's safe to repeat a run that was interrupted. An explanation that's already there with the right contents is made private, and there's a warning if it can't be. The exit code is 1 if a listing is unavailable, incomplete or inconsistent, 2 for a wrong option or setting, 3 if a file couldn't be saved, and 4 if the quarter's cases are [too thinly spread](#which-reader-is-kept-out) to publish. Three million complaints take about 13 seconds and 1.6 GB of memory.
+
+Hiding takes longer the more cells there are, and the more of them are 1. The slowest times here are from 13 kinds of table with many 1s, in slow/shapes.py:
+
+| Regions by reasons | Usually | Slowest without subtotals | Slowest with them |
+|-|-|-|-|
+| 250 by 40 | under a second | under a second | under a second |
+| 3,000 by 40 | a few seconds | 6 seconds | 20 seconds |
+| 1,000 by 300 | a few seconds | 20 seconds | 45 seconds |
+
+That leaves out one contrived kind at 1,000 by 300, which takes a minute and a half, or three with subtotals. It has 2s along its diagonal, 1s above and zeros below, so that each count needs hundreds of others to protect it.
 
 ## Totals by reason and by decision
 
@@ -50,8 +60,6 @@ A plain cell is one reason, one decision and one region. Where there's a choice,
 1. The quarter's total, unless it's small or no plain cell is above 1.
 2. The three decisions' totals, if none is small, and each that isn't zero has a plain cell above 1.
 3. The whole total column, if nothing in it is small, and each row of plain cells is all zeros or has one above 1.
-
-With 250 regions and 40 reasons, hiding usually takes about a second or less. The slowest of 200 awkward tables, which were mostly 1s, took under 20 seconds.
 
 ## Percentages
 
@@ -145,9 +153,10 @@ With subtotals, two more rules are checked on every run, but it's only tested th
 
 Only tested:
 - Without subtotals, that the search always passes its checks. A test also tries to solve for the hidden counts, in tables of 30 by 30, and in one of 120 by 250 from the built program.
-- That each loop hides as little as it can, against brute force on tables of 2 by 3. For a loop that protects a reason's small count, there's just one example.
+- That each loop hides as little as it can, against brute force on tables of 2 by 3, and a plain search on those of up to 12 by 12. The second covers loops that protect a reason's small count too.
 - With subtotals, that the search always passes its checks. A test also tries nearby tables for 2 reasons and 2 regions, and solves for the hidden counts with up to 7 of each. The built program is run and timed on 250 regions and 40 reasons.
 - With subtotals, that little is hidden, and in the preferred order. There are only examples, and one loose bound on a large quarter.
+- The times. The built program is timed on three large tables with many 1s, with subtotals and without. slow/shapes.py has the rest, and is run by hand.
 - That the rows of subtotals are all there and in order, and that the order of the records makes no difference to them.
 - That the other percentages which NOTES.md promises are given: `0.0` and `100.0` beside hidden totals, and those whose reason's total follows by subtraction, which is compared with Gaussian elimination. Also that a nearby table which fits the figures would have `n/a` in the same rows.
 - Where a quarter begins and ends, reading the command line, the exit codes, and how the quarter and the cutoff are spelled in the files.

@@ -1,5 +1,5 @@
 #!/usr/bin/env python3
-# Holds the built program to README.md's times, on tables of many shapes at both of its sizes. It
+# Holds the built program to README.md's times, on tables of many shapes at each of its sizes. It
 # takes several minutes, so run it by hand from an empty folder, after changing either search:
 #
 #     PROGRAM=…/out/figures PORT=0 …/slow/shapes.py
@@ -31,6 +31,7 @@ def two_blocks(reason, decision, region):
 
 SHAPES = {
     "all 1": mix(1),
+    "nearly all 1": mix(*[1] * 30_000, 2, 6),
     "half 1s": mix(0, 1),
     "a few 1s": mix(*[0] * 30, 1),
     "1s and a few 2s": mix(*[0] * 500, *[1] * 500, 2),
@@ -44,7 +45,7 @@ SHAPES = {
     "a triangle": lambda reason, decision, region: 2 if 0 <= region - reason < 0.01 else int(region > reason),
 }
 
-for regions, reasons, limit in [(3000, 40, 15), (1000, 300, 30)]:
+for regions, reasons, limit in [(250, 40, 5), (3000, 40, 30), (1000, 300, 60)]:
     for name, shape in SHAPES.items():
         cases = [
             (reason, decision, region)
@@ -52,5 +53,8 @@ for regions, reasons, limit in [(3000, 40, 15), (1000, 300, 30)]:
             for _ in range(shape(reason / reasons, decision, region / regions))
         ]
 
+        # README.md gives this exception. Its loops go down the diagonal, and have hundreds of cells.
+        seconds = 300 if (name, reasons) == ("a triangle", 300) else limit
+
         # A second case in one cell keeps the quarter from being refused.
-        publish_within(limit, f"{regions} by {reasons}, {name}", cases + [rng.choice(cases)])
+        publish_within(seconds, f"{regions} by {reasons}, {name}", cases + [rng.choice(cases)])

@@ -32,6 +32,7 @@ pub fn Cover.of(grid: Grid, threshold: Threshold) -> Cover {
   claim result.is_sound(grid, threshold)
   claim every row in 0..grid.height { result.has_small_cells(row, grid.width, grid, threshold) }
 
+  plane = loops.plane_of(grid)
   var is_hidden = grid.counts.map(line => line.map(count => is_small(count, threshold)))
   var cover = Cover {
     loops: Map(),
@@ -55,7 +56,7 @@ pub fn Cover.of(grid: Grid, threshold: Threshold) -> Cover {
       small = Cell { row, column }
       hides_sum = starts_small_sum(small, grid, threshold)
       if cover.protected[row][column] is not none and not hides_sum { continue }
-      turns = loops.cheapest_through(small, grid, is_hidden, hides_sum)
+      turns = loops.cheapest_through(small, grid, plane, is_hidden, hides_sum)
       for turn in turns { is_hidden[turn.cell.row][turn.cell.column] = true }
       mark(turns, small, edit cover.protected)
       prove not cover.loops.has(small)

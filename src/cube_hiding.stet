@@ -5,7 +5,7 @@
 part proofs/cube_hiding
 
 import ./cube { Cube, layers }
-import ./cube_search
+import ./cube_search { Finder }
 import ./grid { Cell, has_shape }
 import ./hiding { Figure, Threshold, figure_for, is_small }
 import ./promises
@@ -60,6 +60,7 @@ pub data Move { cell: Cell, change: Int }
 data Cover { shifts: Map<Cell, List<Move>>, protected: List<List<Cell?>> }
 
 fn Cover.of(cube: Cube, threshold: Threshold) -> Cover {
+  var finder = Finder.of(cube)
   var is_hidden = cube.counts.map(line => line.map(count => is_small(count, threshold)))
   var cover = Cover {
     shifts: Map(),
@@ -69,7 +70,7 @@ fn Cover.of(cube: Cube, threshold: Threshold) -> Cover {
   for small in small_cells(cube, threshold) {
     if cover.protected[small.row][small.column] is not none { continue }
     var moves = List<Move>()
-    for cell, change in cube_search.shift_for(small, cube, is_hidden) {
+    for cell, change in finder.shift_for(small, cube, is_hidden) {
       if cube.is_plain(cell) { moves.push(Move { cell, change }) }
       is_hidden[cell.row][cell.column] = true
       edit protected = cover.protected[cell.row][cell.column]

@@ -7,8 +7,9 @@
 // Where zeros and 1s leave no cheap loop that suits two layers, several loops are added together.
 import ./cube { Cube, Rank, all_decisions, layers }
 import ./grid { Cell }
-import ./loops { Plane, can_shift }
-import ./shifts { Turn }
+import ./loops { can_shift }
+import ./plane { Plane, Price }
+import ./shifts { Change, Turn }
 
 // What a shift adds to each figure that it changes, including the totals.
 pub type Shift = Map<Cell, Int>
@@ -18,8 +19,47 @@ pub type Shift = Map<Cell, Int>
 data Cost { figures: [Int; 7] = [0; 7], cases: Int = 0 }
 Cost is Ordered
 
-data Offer { shift: Shift, cost: Cost }
-data Search { small: Cell, cube: read Cube, is_hidden: [List<Bool>] }
+Cost is Price {
+  fn free() -> Cost { Cost {} }
+  fn is_free(self) -> Bool { @cases == 0 }  // A zero is never hidden.
+
+  fn plus(self, other: Cost) -> Cost {
+    var sum = self
+    for rank, count in other.figures { sum.figures[rank] += count }
+    sum.cases += other.cases
+    sum
+  }
+}
+
+// Hiding any figure costs more than this, so as a limit it only allows what's hidden already.
+const next_to_nothing = Cost { cases: 1 }
+
+// For a layer and a second one, the turns that the counts of both allow.
+type Planes = Map<(Size, Size), Plane>
+
+// What's kept from one small count of a cube to the next. `spares` has what was last added to a
+// first loop to spare some figures, by that loop's two layers and its change to the small count.
+pub type Finder { planes: Planes, spares: Map<(Size, Size, Change), Shift> }
+
+pub fn Finder.of(cube: Cube) -> Finder {
+  var planes: Planes = Map()
+  for layer in 0..layers {
+    for other in 0..layers {
+      if other == layer { continue }
+      planes[(layer, other)] = Plane.of(cube.reasons + 1, cube.width(), turn => {
+        (one, twin) = in_layers(turn, layer, other)
+        can_shift(cube.count(one.cell), one.change)
+          and can_shift(cube.count(twin.cell), twin.change)
+      })
+    }
+  }
+
+  Finder { planes, spares: Map() }
+}
+
+// `other` is the second layer of the last loop that was added.
+data Offer { shift: Shift, cost: Cost, other: Size }
+data Search { small: Cell, cube: read Cube, planes: read Planes, is_hidden: [List<Bool>] }
 
 // This spares the totals that NOTES.md promises. Take a plain cell in the small count and one
 // outside it, of which either is above 1, and move a case from that one to the other. If they're in
@@ -27,19 +67,50 @@ data Search { small: Cell, cube: read Cube, is_hidden: [List<Bool>] }
 // which keeps the decisions' totals. Otherwise it's two loops, and the second undoes the first's
 // change to the quarter's total. The search tries all of those, and so never settles for a dearer
 // rank.
-pub fn shift_for(small: Cell, cube: Cube, is_hidden: [List<Bool>]) -> Shift {
+pub fn Finder.shift_for(edit self, small: Cell, cube: Cube, is_hidden: [List<Bool>]) -> Shift {
   require cube.count(small) > 0
 
-  search = Search { small, cube, is_hidden }
+  search = Search { small, cube, planes: @planes, is_hidden }
+  if search.free_shift(@spares) is some(free) { return free }
+
   var best: Offer? = none
   for change in [1, -1] {
     if best?.cost == Cost {} { break }
     first = search.with_loop(Map(), Turn { cell: small, change }, limit: none) else continue
     offer = search.improved(first)
-    if best is not some(known) or offer.cost < known.cost { best = offer }
+    if best is some(known) and known.cost <= offer.cost { continue }
+    spare = difference(offer.shift, first.shift)
+    if not spare.is_empty() { @spares[(small.row % layers, first.other, change)] = spare }
+    best = offer
   }
 
   best?.shift else panic("a case can be added to any figure that isn't zero")
+}
+
+fn difference(take shift: Shift, part: Shift) -> Shift {
+  for cell, change in part { shift.get_or_insert(cell, 0) -= change }
+  shift.retain((_, change) => change != 0)
+  shift
+}
+
+// Most small counts have a shift that hides nothing more, and it's far quicker to look just for
+// that. It may be one loop, with or without what was added to an earlier count's.
+fn Search.free_shift(self, spares: Map<(Size, Size, Change), Shift>) -> Shift? {
+  for (layer, other, change), spare in spares {
+    if layer != @small.row % layers or spare.has(@small) { continue }
+    first = Turn { cell: @small, change }
+    offer = @with_loop_in(other, spare, first, limit: next_to_nothing) else continue
+
+    // The spare may lower a 1 that only the earlier loop had raised.
+    if offer.shift.all((cell, sum) => @cube.count(cell) + sum > 0) { return offer.shift }
+  }
+
+  for change in [1, -1] {
+    first = Turn { cell: @small, change }
+    if @with_loop(Map(), first, limit: next_to_nothing) is some(offer) { return offer.shift }
+  }
+
+  none
 }
 
 // For each figure that the offer would hide, dearest first, tries a loop that undoes its change.
@@ -59,31 +130,39 @@ fn Search.improved(self, take offer: Offer) -> Offer {
 // Adds a loop in two layers to the shift, starting with this turn. Returns none if it finds no
 // result that costs less than the limit.
 fn Search.with_loop(self, shift: Shift, first: Turn, limit: Cost?) -> Offer? {
-  plane = Plane { height: @cube.reasons + 1, width: @cube.width() }
-  layer = first.cell.row % layers
-  start = Turn { ..first, cell: Cell { ..first.cell, row: first.cell.row / layers } }
   var best: Offer? = none
   for other in 0..layers {
-    if other == layer { continue }
-    too_much = best?.cost else limit
-    spent = @plus_both(Cost {}, in_layers(start, layer, other), shift) else continue
-    route = plane.cheapest_loop(start, spent, too_much, (cost, turn) => {
-      @plus_both(cost, in_layers(turn, layer, other), shift)
-    }) else continue
-
-    var sum = copy shift
-    for turn in route.turns {
-      (one, twin) = in_layers(turn, layer, other)
-      for each in [one, twin] { sum.get_or_insert(each.cell, 0) += each.change }
-    }
-
-    sum.retain((_, change) => change != 0)
-    var cost = Cost {}
-    for cell, _ in sum { cost = @plus_hiding(cost, cell) }
-    if too_much is not some(most) or cost < most { best = Offer { shift: sum, cost } }
+    if other == first.cell.row % layers { continue }
+    if @with_loop_in(other, shift, first, best?.cost else limit) is some(better) { best = better }
   }
 
   best
+}
+
+fn Search.with_loop_in(self, other: Size, shift: Shift, first: Turn, limit: Cost?) -> Offer? {
+  layer = first.cell.row % layers
+  start = Turn { ..first, cell: Cell { ..first.cell, row: first.cell.row / layers } }
+
+  // A 1 that the shift has raised can be lowered again, which the planes don't know.
+  raised = shift.filter_map((cell, _) => {
+    if @cube.count(cell) == 1 { Cell { ..cell, row: cell.row / layers } } else { none }
+  })
+
+  plane = @planes[(layer, other)]
+  route = try plane.cheapest_loop<Cost>(start, limit, raised, turn => {
+    @plus_both(Cost {}, in_layers(turn, layer, other), shift)
+  })
+
+  var sum = copy shift
+  for turn in route.turns {
+    (one, twin) = in_layers(turn, layer, other)
+    for each in [one, twin] { sum.get_or_insert(each.cell, 0) += each.change }
+  }
+
+  sum.retain((_, change) => change != 0)
+  var cost = Cost {}
+  for cell, _ in sum { cost = @plus_hiding(cost, cell) }
+  if limit is not some(most) or cost < most { Offer { shift: sum, cost, other } } else { none }
 }
 
 // Returns the two turns in the cube that a turn among the reasons and the regions stands for.

@@ -1,7 +1,9 @@
+import random
 import ./cubes { cube_of, with_subtotals }
 
 fn shift_of(cell: Cell, cube: Cube) -> Shift {
-  shift_for(cell, cube, cube.counts.map(line => line.map(count => 0 < count < 5)))
+  var finder = Finder.of(cube)
+  finder.shift_for(cell, cube, cube.counts.map(line => line.map(count => 0 < count < 5)))
 }
 
 // Draws the shift for the top left cell, with a bar between one reason and the next.
@@ -41,6 +43,12 @@ test "a case is moved between cells that have no label in common, to spare the q
     == "+.+ ... ... +.+ | ... .-- ... .-- | +.+ .-- ... +-."
 }
 
+test "a later loop may lower a 1 that an earlier one raised" {
+  // Otherwise nine figures that aren't small would be hidden.
+  cube = cube_of([[1, 0, 0], [0, 0, 0], [0, 1, 9], [1, 9, 0], [0, 0, 0], [1, 1, 0]])
+  expect shift_of(Cell { row: 0, column: 0 }, cube).count((cell, _) => cube.count(cell) >= 5) == 8
+}
+
 type Amount = Int where 0 <= it <= 3
 
 test "any figure's shift changes it, adds up, and neither makes nor fills a zero" (
@@ -61,6 +69,35 @@ test "any figure's shift changes it, adds up, and neither makes nor fills a zero
 
       expect other[row][column] != count
       expect other == with_subtotals(List.filled_by(9, plain => copy other[plain + plain / 3][..3]))
+    }
+  }
+}
+
+type Side = Size where 1 <= it <= 6
+
+test "what's kept from earlier counts only changes a shift to a true one that hides nothing more" (
+  seed: Int,
+  reasons: Side,
+  regions: Side,
+) {
+  var rng = random.new(seed)
+  (zeros, larger) = (rng.below(70), rng.below(20))
+  cube = cube_of(List.filled_by(3 * reasons, _ => List.filled_by(regions, _ => {
+    if rng.below(100) < zeros { 0 } else if rng.below(100) < larger { 2 + rng.below(5) } else { 1 }
+  })))
+
+  var finder = Finder.of(cube)
+  var is_hidden = cube.counts.map(line => line.map(count => 0 < count < 5))
+  for row, line in cube.counts {
+    for column, count in line {
+      if not (0 < count < 5) { continue }
+      small = Cell { row, column }
+      var fresh = Finder { ..finder, spares: Map() }
+      shift = finder.shift_for(small, cube, is_hidden)
+      expect shift.has(small) and shift.all((cell, change) => cube.count(cell) + change > 0)
+      expect shift == fresh.shift_for(small, cube, is_hidden)
+        or shift.all((cell, _) => is_hidden[cell.row][cell.column])
+      for cell, _ in shift { is_hidden[cell.row][cell.column] = true }
     }
   }
 }

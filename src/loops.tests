@@ -6,7 +6,7 @@ fn drawn(counts: [List<Int>]) -> Text {
   grid = grid_of(counts)
   is_hidden = grid.counts.map(line => line.map(count => 0 < count < 5))
   var picture = List.filled(grid.height, List<Str>.filled(grid.width, "."))
-  for step in cheapest_through(Cell { row: 0, column: 0 }, grid, is_hidden) {
+  for step in cheapest_through(Cell { row: 0, column: 0 }, grid, plane_of(grid), is_hidden) {
     picture[step.cell.row][step.cell.column] = "x"
   }
 
@@ -38,7 +38,7 @@ test "a loop that has to hide a group's sum leaves the group, though a cheaper o
   grid = grid_of([[1, 20], [2, 30], [50, 60], [7, 8]], rows_per_group: 2)
   is_hidden = grid.counts.map(line => line.map(count => count < 5))
   (hides_sum, rows) = each((false, [0, 0, 1, 1]), (true, [0, 0, 3, 3]))
-  turns = cheapest_through(Cell { row: 0, column: 0 }, grid, is_hidden, hides_sum)
+  turns = cheapest_through(Cell { row: 0, column: 0 }, grid, plane_of(grid), is_hidden, hides_sum)
   expect turns.map(step => Int(step.cell.row)).sorted() == rows[..]
 }
 
@@ -90,7 +90,7 @@ test "no other way to protect a cell costs less" (
       cell = Cell { row, column }
       var is_hidden = hidden.map(flags => copy flags[..])
       is_hidden[row][column] = true
-      found = cheapest_through(cell, grid, is_hidden).map(step => step.cell)
+      found = cheapest_through(cell, grid, plane_of(grid), is_hidden).map(step => step.cell)
       expect price(found, grid, is_hidden)
         == ways.filter(way => way.has(cell)).map(way => price(way, grid, is_hidden)).min()
     }
@@ -158,7 +158,8 @@ test "nor does any loop cost less in a larger table, however many of its counts 
   for _ in 0..20 {
     cell = Cell { row: rng.below(grid.height), column: rng.below(grid.width) }
     if grid.count(cell) == 0 or not is_hidden[cell.row][cell.column] { continue }
-    found = cheapest_through(cell, grid, is_hidden, hides_sum).map(step => step.cell)
+    found =
+      cheapest_through(cell, grid, plane_of(grid), is_hidden, hides_sum).map(step => step.cell)
     expect price(found, grid, is_hidden)
       == [1, -1].filter_map(change => least_price(cell, change, grid, is_hidden, hides_sum)).min()
   }

@@ -98,5 +98,5 @@ assert not [cell for cell in neighbors if cell[2] == "total"]
 assert run("all-ones", PLAIN) == 4
 assert not os.path.exists("all-ones.csv") and not os.path.exists("why-all-ones.csv")
 
-# This is among the slowest, since every search has to find the one case that can be moved.
+# Every search has to find the one case that can be moved.
 assert ("total", "all", "total") not in check("one-two", PLAIN + PLAIN[-1:])

@@ -70,6 +70,7 @@ fn tiny_regions(tally: Tally, threshold: Threshold, has_percent: Bool) -> List<T
 
   var names = List<Text>()
   for column, region in tally.regions {
+    // The names so far are right for the columns before this one.
     invariant are_tiny_regions(names, column, tally, threshold, has_percent)
 
     total = tally.rows()[tally.headings.size][column]

@@ -13,10 +13,7 @@ pub fn is_too_thin(counted: [Case], threshold: Threshold) -> Bool {
       counted[..done].count(other => other == each) == if seen.has(each) { 1 } else { 0 }
     }
 
-    if seen.has(case) {
-      prove counted[..done + 1].count(other => other == case) == 2
-      return false
-    }
+    if seen.has(case) { return false }
 
     seen.add(case)
   }

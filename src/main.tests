@@ -418,6 +418,15 @@ test "every run warns of a region with a small total, and of no other" {
   })
 }
 
+test "a run that fails warns of no region" {
+  arguments = either_way()
+  with_complaints(islet_and_north(1), () => {
+    write_file("table.csv", "earlier")
+    run = run_command(arguments)
+    expect run.exit_code == 3 and not run.stderr.contains("Islet")
+  })
+}
+
 test "a tiny region is published like any other" {
   arguments = either_way()
   with_complaints(islet_and_north(1), () => {
@@ -744,6 +753,22 @@ test "a wrong quarter, cutoff or threshold is refused" {
 
 test "a missing setting is named" {
   scenarios.run(main, autostart: false, () => expect_refused(command, 2, "MODERATION_URL"))
+}
+
+test "a run that can't start leaves an earlier explanation alone" {
+  (wrong, message) = each(
+    ("{command} --threshold 3", "MODERATION_URL"),
+    ("{command} --threshold 10 --subtotals --percent", "MODERATION_URL"),
+    ("{command} --threshold 1", "--threshold"),
+    (command.replace("table.csv", "why.csv"), "separate"),
+  )
+  scenarios.run(main, autostart: false, () => {
+    write_file("why.csv", "an earlier explanation\n")
+    set_mode("why.csv", 0o644)
+    run = run_command(wrong)
+    expect run.exit_code == 2 and run.stdout == "" and run.stderr.contains(message)
+    expect read_file("why.csv") == "an earlier explanation\n" and mode_of("why.csv") == 0o644
+  })
 }
 
 test "--subtotals takes no value, and the same mistakes are refused with it" {

@@ -40,7 +40,7 @@
 - A very small count is from 1 to 4, unless `--threshold` says otherwise. The threshold is at least 3. A zero is shown.
 - Without subtotals, for each small cell in turn, the neighbors are chosen to hide the fewest totals, then the fewest cells, then the fewest cases. Where a reason's count in a column is small, its top cell that isn't zero takes a neighbor from outside the reason's rows, and the explanation names that cell. The table as a whole may hide more than the least that's possible.
 - With subtotals, what matters most to keep shown is the quarter's total, then the decisions' totals, the reasons' totals, the rest of the total column, the regions' totals, the other subtotals, and last the plain cells. Any number of later ones are hidden to spare an earlier one. The table may hide more than the least that's possible.
-- Which of two equally good sets of neighbors is hidden may differ between versions of the command.
+- Which of two equally good sets of neighbors is hidden may differ between versions of the command. A later version then refuses an earlier one's files, as it would any with other contents.
 - With subtotals, a quarter with 250 regions and 40 reasons takes under a minute, however many of its counts are small.
 - With subtotals or without, these take under half a minute: 30,000 complaints spread evenly over 1,000 regions and 300 reasons, and 1,000 regions and 40 reasons whose plain cells are all 1 but one. A table of 1,000 by 300 that's seven tenths 0s, two tenths 1s and a tenth 6s takes under a minute.
 - A page is tried up to four times, for 60 seconds each, and may be up to 1 GiB. It's tried again after a lost or late response, or a 429, 502, 503 or 504, but not after a 500, nor once a server has been failing often for 10 to 20 seconds.

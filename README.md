@@ -100,13 +100,13 @@ Seven tables fit these numbers, but the other six would have had different cells
 
 A quarter of single cases would take less work than that. With subtotals, its total would be hidden, and the first promise about totals would tell a reader that each count is 1. So with subtotals or without, **a quarter is refused if no plain cell is above 1 and its number of cases is at least the threshold less one.** That's four or more with the usual threshold. Neither file is saved, and the exit code is 4.
 
-**Nor does it hide what a tiny region's zeros tell.** Say that Islet has one case, of abuse, which was upheld. Its column has `hidden` for `abuse,upheld`, and 0 for every other reason and decision. Anyone who knows that a neighbor was complained about learns why, and the outcome. So each run that succeeds warns of every region whose total is small:
+**A tiny region's zeros can tell what happened to one person.** Say that Islet has one case, of abuse, which was upheld. Its column has `hidden` for `abuse,upheld`, and 0 for every other reason and decision. Anyone who knows that a neighbor was complained about learns why, and the outcome. So each run that succeeds warns of every region whose total is small:
 
     figures: warning: Islet has very few cases, so its zeros may tell what its cases were about
 
-The files are still saved. **Before you publish, have such regions listed under a larger one** on the moderation server, and make the table again in place of the first. A larger region gets no warning, though its zeros tell as much if all its cases are alike.
+The files are still saved. **Before you publish, have such regions listed under a larger one** on the moderation server. Then delete both files, and run the command again. A larger region gets no warning, though its zeros tell as much if all its cases are alike.
 
-Nor does hiding keep out a reader who knows a hidden count from elsewhere, or who has a second table of the same quarter.
+Hiding also doesn't keep out a reader who knows a hidden count from elsewhere, or who has a second table of the same quarter.
 
 ## What the servers send
 

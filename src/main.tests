@@ -418,6 +418,40 @@ test "every run warns of a region with a small total, and of no other" {
   })
 }
 
+test "a warning names a region as its column does" {
+  records =
+    complaints_in([group("spam", :upheld, "North", 20), group("spam", :upheld, "percent", 2)])
+  (arguments, named, lines) = each(
+    (
+      "{command} --percent",
+      `"percent (region)"`,
+      [
+        "reason,decision,North,percent (region),total,percent",
+        "spam,upheld,hidden,hidden,22,100.0",
+        "spam,dismissed,0,0,0,0.0",
+        "spam,undecided,0,0,0,0.0",
+        "total,all,hidden,hidden,22,100.0",
+      ],
+    ),
+    (
+      "{command}",
+      "percent",
+      [
+        "reason,decision,North,percent,total",
+        "spam,upheld,hidden,hidden,22",
+        "spam,dismissed,0,0,0",
+        "spam,undecided,0,0,0",
+        "total,all,hidden,hidden,22",
+      ],
+    ),
+  )
+  with_complaints(records, () => {
+    expect run_command(arguments) == scenarios.CommandResult { stderr: warning_about(named) }
+    expect read_file("table.csv") is some(saved)
+      and csv.rows(saved, ',').map(row => row[2..].join(",")) == lines.map(line => "{line}")
+  })
+}
+
 test "a run that fails warns of no region" {
   arguments = either_way()
   with_complaints(islet_and_north(1), () => {
@@ -490,6 +524,22 @@ test "single cases are refused, from one less than the threshold" {
     (singles(9), " --threshold 10"),
   )
   with_complaints(complaints_in(groups), () => expect_too_thin(arguments + threshold))
+}
+
+test "single cases exit with 4 even if other files are in the way, and leave those as they were" {
+  arguments = either_way()
+  files: [Path] = ["table.csv", "why.csv"]
+  with_complaints(complaints_in(singles(4)), () => {
+    for file in files {
+      write_file(file.display(), "earlier")
+      set_mode(file, 0o644)
+    }
+
+    expect run_command(arguments).exit_code == 4
+    for file in files {
+      expect read_file(file.display()) == "earlier" and mode_of(file) == 0o644
+    }
+  })
 }
 
 test "fewer single cases than that are published, with a warning each" {
@@ -749,6 +799,18 @@ test "a wrong quarter, cutoff or threshold is refused" {
     (command + " --threshold 2", "--threshold"),
   )
   with_servers(() => expect_refused(wrong, 2, message))
+}
+
+test "a cutoff needs a time and may have any offset, a file can't be -, and a threshold is whole" {
+  (wrong, message) = each(
+    (command.replace("Q4", "Q5"), "QUARTER"),
+    (command.replace("2027-01-07T00:00:00Z", "2027-01-07"), "--cutoff"),
+    (command.replace("2027-01-07T00:00:00Z", "2026-12-31T19:00:00-05:00"), "MODERATION_URL"),
+    (command.replace("2027-01-07T00:00:00Z", "2027-01-01T00:30:00+01:00"), "before"),
+    (command.replace("table.csv", "-"), "--public"),
+    ("{command} --threshold 4.5", "--threshold"),
+  )
+  scenarios.run(main, autostart: false, () => expect_refused(wrong, 2, message))
 }
 
 test "a missing setting is named" {

@@ -1,41 +1,26 @@
-// What the claims of Report.of mean. None of this runs, and it shares no code with the report but
-// needs_mark, which is only tested.
+// What the claims of Report.of mean. None of this runs, and it shares no code with the report.
 part of report
 
-// The titles, and then each row's heading followed by its figures and any percentage.
+// The titles, and then each row's names followed by its figures and any percentage.
 pub spec fn is_table(
   rows: [List<Text>],
-  covered: Period,
-  headings: [Heading],
-  regions: [Label],
+  names: Names,
   figures: [List<Figure>],
   shares: [Percent?]?,
 ) -> Bool {
-  has_percent = shares is not none
-  rows.size == 1 + figures.size
-    and rows[0].size == regions.size + 5 + percent_columns(has_percent)
-    and rows[0][..4] == ["quarter", "cutoff", "reason", "decision"]
-    and every column in 0..=regions.size {
-      rows[0][4 + column] == region_at(regions, column, has_percent)
-    }
-    and (if has_percent { rows[0][5 + regions.size] == "percent" })
-    and every row, line in figures {
-      rows[1 + row].size == 4 + line.size + percent_columns(has_percent)
-        and has_heading(rows[1 + row], covered, headings, row)
-        and (if shares is some(column) {
-          row < column.size and rows[1 + row][4 + line.size] == percent_text(column[row])
-        })
-        and every column, figure in line {
-          match figure {
-            :shown(count) => rows[1 + row][4 + column] == signed_decimal(count)
-            :hidden(_) => rows[1 + row][4 + column] == "hidden"
-          }
+  rows.size == 1 + figures.size and rows[0] == names.titles and every row, line in figures {
+    rows[1 + row].size == 4 + line.size + (if shares is none { 0 } else { 1 })
+      and names_row(rows[1 + row], row, names)
+      and (if shares is some(column) {
+        row < column.size and rows[1 + row][4 + line.size] == percent_text(column[row])
+      })
+      and every column, figure in line {
+        match figure {
+          :shown(count) => rows[1 + row][4 + column] == signed_decimal(count)
+          :hidden(_) => rows[1 + row][4 + column] == "hidden"
         }
-    }
-}
-
-pub spec fn percent_columns(has_percent: Bool) -> Int {
-  if has_percent { 1 } else { 0 }
+      }
+  }
 }
 
 pub spec fn percent_text(share: Percent?) -> [u8] {
@@ -50,19 +35,18 @@ pub spec fn shows_only_safe_counts(
   counted: [Case],
   tally: Tally,
   threshold: Int,
-  has_percent: Bool,
 ) -> Bool {
   tally.is_of(counted)
     and rows.size == tally.headings.size + 2
+    and rows[0].size >= tally.regions.size + 5
     and every row in 0..=tally.headings.size {
-      rows[1 + row].size == tally.regions.size + 5 + percent_columns(has_percent)
-        and every column in 0..=tally.regions.size {
-          is_safe(
-            rows[1 + row][4 + column],
-            counted.count(case => tally.is_counted_at(case, row, column)),
-            threshold,
-          )
-        }
+      rows[1 + row].size == rows[0].size and every column in 0..=tally.regions.size {
+        is_safe(
+          rows[1 + row][4 + column],
+          counted.count(case => tally.is_counted_at(case, row, column)),
+          threshold,
+        )
+      }
     }
 }
 
@@ -112,37 +96,34 @@ pub spec fn is_true_table(tally: Tally, figures: [List<Figure>]) -> Bool {
 
 // True if these are the titles of just the columns before `end` whose total is small, in order.
 pub spec fn are_tiny_regions(
-  names: [Text],
+  tiny: [Text],
   end: Int,
+  names: Names,
   tally: Tally,
   threshold: Int,
-  has_percent: Bool,
 ) -> Bool {
   require has_shape(tally.rows(), tally.headings.size + 1, tally.regions.size + 1)
   require 0 <= end <= tally.regions.size
 
   totals = tally.rows()[tally.headings.size]
-  names.size == totals[..end].count(total => 0 < total < threshold) and every column in 0..end {
+  tiny.size == totals[..end].count(total => 0 < total < threshold) and every column in 0..end {
     if 0 < totals[column] < threshold {
       earlier = totals[..column].count(total => 0 < total < threshold)
-      earlier < names.size and names[earlier] == region_at(tally.regions, column, has_percent)
+      earlier < tiny.size and names.regions.get(column) == tiny[earlier]
     }
   }
 }
 
 pub spec fn is_explanation(
   rows: [List<Text>],
-  covered: Period,
+  names: Names,
   tally: Tally,
   figures: [List<Figure>],
   threshold: Int,
-  has_percent: Bool,
 ) -> Bool {
   rows.size == 1 + count_hidden(figures)
     and rows[0] == explanation_titles()
-    and every row, line in figures {
-      explains_row(rows, row, line, covered, tally, threshold, has_percent)
-    }
+    and every row, line in figures { explains_row(rows, row, line, names, tally, threshold) }
 }
 
 pub spec fn explanation_titles() -> [Text] {
@@ -155,17 +136,16 @@ pub spec fn count_hidden(figures: [List<Figure>]) -> Int {
 
 pub spec fn explains_row(
   rows: [List<Text>],
-  row: Int,
+  row: Size,
   line: [Figure],
-  covered: Period,
+  names: Names,
   tally: Tally,
   threshold: Int,
-  has_percent: Bool,
 ) -> Bool {
   every column, figure in line {
     if figure is :hidden(why) {
       any entry in rows {
-        explains(entry, row, column, why, covered, tally, threshold, has_percent)
+        explains(entry, Cell { row, column }, why, names, tally, threshold)
       }
     }
   }
@@ -174,54 +154,38 @@ pub spec fn explains_row(
 // The entry names the cell, and has its true count and the reason that it's hidden.
 pub spec fn explains(
   entry: [Text],
-  row: Int,
-  column: Int,
+  cell: Cell,
   why: Why,
-  covered: Period,
+  names: Names,
   tally: Tally,
   threshold: Int,
-  has_percent: Bool,
 ) -> Bool {
   opaque
   entry.size == 7
-    and has_heading(entry, covered, tally.headings, row)
-    and entry[4] == region_at(tally.regions, column, has_percent)
-    and 0 <= row < tally.rows().size
-    and 0 <= column < tally.rows()[row].size
-    and entry[5] == signed_decimal(tally.rows()[row][column])
-    and entry[6] == match why {
-      :small => "fewer than " + signed_decimal(threshold) + " cases"
-      :protects(small) => "protects the small count at "
-        + reason_at(tally.headings, small.row)
-        + " / "
-        + decision_at(tally.headings, small.row)
-        + " / "
-        + region_at(tally.regions, small.column, has_percent)
-    }
+    and names_row(entry, cell.row, names)
+    and names.regions.get(cell.column) == entry[4]
+    and cell.row < tally.rows().size
+    and cell.column < tally.rows()[cell.row].size
+    and entry[5] == signed_decimal(tally.rows()[cell.row][cell.column])
+    and gives_reason(entry[6], why, names, threshold)
 }
 
-pub spec fn has_heading(cells: [Text], covered: Period, headings: [Heading], row: Int) -> Bool {
+pub spec fn gives_reason(text: Str, why: Why, names: Names, threshold: Int) -> Bool {
+  match why {
+    :small => text == "fewer than " + signed_decimal(threshold) + " cases"
+    :protects(small) => names.rows.get(small.row) is some(row)
+      and names.regions.get(small.column) is some(region)
+      and text
+        == "protects the small count at " + row.reason + " / " + row.decision + " / " + region
+  }
+}
+
+// True if a line of either file begins with the quarter, the cutoff and this row's names.
+pub spec fn names_row(cells: [Text], row: Int, names: Names) -> Bool {
   cells.size >= 4
-    and cells[0] == "{covered.quarter}"
-    and cells[1] == "{time.Timestamp.of(covered.cutoff)}"
-    and cells[2] == reason_at(headings, row)
-    and cells[3] == decision_at(headings, row)
-}
-
-pub spec fn reason_at(headings: [Heading], row: Int) -> [u8] {
-  // Only the quarter's own totals read as such.
-  claim (result == "total") == (headings.get(row)?.reason is none)
-
-  reason = headings.get(row)?.reason else return "total"
-  is_marked = reason == "total" or reason.ends_with(" (reason)")
-  if is_marked { reason + " (reason)" } else { reason }
-}
-
-pub spec fn decision_at(headings: [Heading], row: Int) -> [u8] {
-  if headings.get(row)?.decision is some(decision) { decision.name } else { "all" }
-}
-
-pub spec fn region_at(regions: [Label], column: Int, has_percent: Bool) -> [u8] {
-  region = regions.get(column) else return "total"
-  if needs_mark(region, has_percent) { region + " (region)" } else { region }
+    and names.rows.get(row) is some(name)
+    and cells[0] == names.quarter
+    and cells[1] == names.cutoff
+    and cells[2] == name.reason
+    and cells[3] == name.decision
 }

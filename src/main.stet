@@ -10,7 +10,7 @@ import ./cases
 import ./hiding { Threshold }
 import ./outputs
 import ./period { Period, Quarter }
-import ./report { Report }
+import ./report { Layout, Report }
 import ./servers { Servers }
 import ./spread
 
@@ -33,21 +33,21 @@ claim before cases.join(complaints, appeals, covered) {
 }
 
 // The report is made of those cases, with the threshold, rows and columns that were asked for.
-claim before Report.of(counted, covered, threshold, has_subtotals, has_percent) {
+claim before Report.of(counted, covered, threshold, layout) {
   (any cases.join(_, _, period) returned joined { period == covered and joined == counted })
     and any cli.read<Options>(_, _, _, _, _) returned options {
       threshold == options.threshold
-        and has_subtotals == options.subtotals
-        and has_percent == options.percent
+        and layout.has_subtotals == options.subtotals
+        and layout.has_percent == options.percent
     }
 }
 
 // There's no report of a quarter that's too thinly spread, and so nothing to save.
-claim before Report.of(counted, _, threshold, _, _) { not spread.must_refuse(counted, threshold) }
+claim before Report.of(counted, _, threshold, _) { not spread.must_refuse(counted, threshold) }
 
 // That report is what's saved, and its two files aren't swapped.
 claim before outputs.save(report, table_file, explanation_file) {
-  (any Report.of(_, _, _, _, _) returned made { made == report })
+  (any Report.of(_, _, _, _) returned made { made == report })
     and any cli.read<Options>(_, _, _, _, _) returned options {
       table_file == options.public.path() and explanation_file == options.private.path()
     }
@@ -77,13 +77,7 @@ table Stage | exit_code: u8 {
   judging   | 4
 }
 
-fn make_report(
-  servers: Servers,
-  covered: Period,
-  threshold: Threshold,
-  has_subtotals: Bool,
-  has_percent: Bool,
-) -> Report {
+fn make_report(servers: Servers, covered: Period, threshold: Threshold, layout: Layout) -> Report {
   complaints = servers.list_complaints(covered.cutoff) catch e {
     fail Failure { stage: :reading, message: "can't use the moderation server's listing: {e}" }
   }
@@ -103,7 +97,7 @@ fn make_report(
     }
   }
 
-  Report.of(counted, covered, threshold, has_subtotals, has_percent)
+  Report.of(counted, covered, threshold, layout)
 }
 
 fn run(options: Options) {
@@ -116,7 +110,8 @@ fn run(options: Options) {
   covered = Period.of(options.quarter, options.cutoff.moment())
     else fail Failure { stage: :starting, message: "--cutoff is before the end of the quarter" }
   servers = Servers.from_env() catch e { fail Failure { stage: :starting, message: "{e}" } }
-  report = make_report(servers, covered, options.threshold, options.subtotals, options.percent)
+  layout = Layout { has_subtotals: options.subtotals, has_percent: options.percent }
+  report = make_report(servers, covered, options.threshold, layout)
   outputs.save(report, options.public.path(), options.private.path()) catch e {
     fail Failure { stage: :saving, message: "{e}" }
   }

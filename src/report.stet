@@ -17,17 +17,14 @@ pub type Report {
   pub readonly tiny_regions: List<Text>,  // the titles of the columns whose total is small
 }
 
-pub fn Report.of(
-  counted: [Case],
-  covered: Period,
-  threshold: Threshold,
-  has_subtotals: Bool,
-  has_percent: Bool,
-) -> Report {
-  spec counts = Tally.of(counted, has_subtotals)
+// The rows and the column that a table may have besides its plain counts and their totals.
+pub data Layout { has_subtotals: Bool = false, has_percent: Bool = false }
+
+pub fn Report.of(counted: [Case], covered: Period, threshold: Threshold, layout: Layout) -> Report {
+  spec counts = Tally.of(counted, layout.has_subtotals)
   spec chosen = figures_of(counts, threshold)
-  spec given = if has_percent { some(percents_of(counts, chosen)) } else { none }
-  spec named = Names.of(covered, counts.headings, counts.regions, has_percent)
+  spec given = if layout.has_percent { some(percents_of(counts, chosen)) } else { none }
+  spec named = Names.of(covered, counts.headings, counts.regions, layout.has_percent)
 
   // The table's text has just the names, the figures and any percentages, each in its place. The
   // percentages are true of the cases, and of every other table that fits the figures.
@@ -47,14 +44,14 @@ pub fn Report.of(
   }
 
   claim counts.is_of(counted)
-    and named.are_right(covered, counts.headings, counts.regions, has_percent)
+    and named.are_right(covered, counts.headings, counts.regions, layout.has_percent)
     and are_tiny_regions(result.tiny_regions, counts.regions.size, named, counts, threshold)
 
-  tally = Tally.of(counted, has_subtotals)
+  tally = Tally.of(counted, layout.has_subtotals)
   figures = figures_of(tally, threshold)
-  shares = if has_percent { some(percents_of(tally, figures)) } else { none }
+  shares = if layout.has_percent { some(percents_of(tally, figures)) } else { none }
   proof percents_are_true(shares else [], counted, tally, figures)
-  names = Names.of(covered, tally.headings, tally.regions, has_percent)
+  names = Names.of(covered, tally.headings, tally.regions, layout.has_percent)
   table_rows = public_table(names, figures, shares)
   explanation_rows = explanation(names, tally, figures, threshold)
   prove shows_only_safe_counts(table_rows, counted, tally, threshold)

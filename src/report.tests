@@ -2,24 +2,21 @@ import csv
 import ./cases { Decision }
 import ./period { Quarter }
 
-fn report_of(
-  groups: [(Str, Decision, Str, Int)],
-  has_subtotals: Bool = false,
-  has_percent: Bool = false,
-) -> Report {
+const subtotals = Layout { has_subtotals: true }
+const percentages = Layout { has_percent: true }
+const both = Layout { has_subtotals: true, has_percent: true }
+
+fn every_layout() -> Layout { each(Layout {}, subtotals, percentages, both) }
+
+fn report_of(groups: [(Str, Decision, Str, Int)], layout: Layout = Layout {}) -> Report {
   var counted = List<Case>()
   for (reason, decision, region, count) in groups {
     counted.grow_by(count, Case { region, reason, decision })
   }
 
   quarter = Quarter { year: 2026, number: 4 }
-  Report.of(
-    counted,
-    Period.of(quarter, quarter.end()) else panic("the quarter is over"),
-    5,
-    has_subtotals,
-    has_percent,
-  )
+  covered = Period.of(quarter, quarter.end()) else panic("the quarter is over")
+  Report.of(counted, covered, 5, layout)
 }
 
 fn spam(
@@ -126,11 +123,9 @@ const awkward: [Str; 14] = [
 type Pick = Size where it < 14
 
 test "every column, row and hidden cell has a name of its own" (picks: List<(Pick, Pick)>) {
-  (has_subtotals, has_percent) = (each(false, true), each(false, true))
   report = report_of(
     picks.map(((reason, region)) => (awkward[reason], Decision.upheld, awkward[region], 1)),
-    has_subtotals,
-    has_percent,
+    every_layout(),
   )
   lines = csv.rows(report.public_table, ',')
   expect Set.of(lines[0]).size == lines[0].size
@@ -152,7 +147,7 @@ test "whatever the names and options, a row whose reason reads total counts ever
     (awkward[reason], decision, awkward[region], 1 + region % 7)
   })
 
-  report = report_of(groups, each(false, true), each(false, true))
+  report = report_of(groups, every_layout())
   lines = csv.rows(report.public_table, ',')
   last = lines[0].find("total") else panic("there's a total column")
   for line in lines[1..] {
@@ -217,7 +212,7 @@ test "a block of eight plain cells hides a small one, and no total is hidden" {
   }
 
   groups[0].3 = 2
-  expect lines_of(report_of(groups, has_subtotals: true).public_table) == [
+  expect lines_of(report_of(groups, subtotals).public_table) == [
     "fake,upheld,hidden,hidden,12",
     "fake,dismissed,hidden,hidden,20",
     "fake,undecided,0,0,0",
@@ -242,7 +237,7 @@ test "one rare case doesn't hide the quarter's total or the decisions'" {
       ("spam", :dismissed, "South", 50),
       ("threat", :upheld, "West", 1),
     ],
-    has_subtotals: true,
+    subtotals,
   )
   expect total_column(report) == [
     "spam,upheld,hidden",
@@ -269,7 +264,7 @@ test "a decision's small total takes just one other with it" {
       ("spam", :dismissed, "South", 10),
       ("spam", :undecided, "North", 2),
     ],
-    has_subtotals: true,
+    subtotals,
   )
   lines = lines_of(report.public_table)
   expect lines.has("spam,all,32,30,62") and lines.has("total,all,32,30,62")
@@ -278,7 +273,7 @@ test "a decision's small total takes just one other with it" {
 }
 
 test "a reason named total can be told from the totals" {
-  report = report_of([("total", :upheld, "North", 9)], has_subtotals: true)
+  report = report_of([("total", :upheld, "North", 9)], subtotals)
   expect lines_of(report.explanation) == []
   expect lines_of(report.public_table) == ["total (reason)", "total"].flat_map(reason => [
     "{reason},upheld,9,9",
@@ -296,7 +291,7 @@ test "a reason is marked in both files, with subtotals or without, and is sorted
   ]
   has_subtotals = each(true, false)
   names = ["total (reason)", "total !", "total (reason) (reason)", "total"]
-  report = report_of(groups, has_subtotals)
+  report = report_of(groups, Layout { has_subtotals })
   var reasons = csv.rows(report.public_table, ',')[1..].map(line => line[2])
   reasons.dedup()
   expect reasons == names.map(name => "{name}")
@@ -307,7 +302,7 @@ test "a reason is marked in both files, with subtotals or without, and is sorted
 }
 
 test "a quarter with no cases has four totals of zero" {
-  expect lines_of(report_of([], has_subtotals: true).public_table)
+  expect lines_of(report_of([], subtotals).public_table)
     == ["total,upheld,0", "total,dismissed,0", "total,undecided,0", "total,all,0"]
 }
 
@@ -316,7 +311,7 @@ test "the order of the cases makes no difference" (picks: List<(Pick, Decision, 
     (awkward[reason % 3], decision, awkward[region % 4], 1 + region / 4)
   })
 
-  expect report_of(groups, has_subtotals: true) == report_of(groups.reversed(), has_subtotals: true)
+  expect report_of(groups, subtotals) == report_of(groups.reversed(), subtotals)
 }
 
 // ## With percentages
@@ -333,23 +328,20 @@ test "each row is a percentage of its reason, and the totals are of the quarter"
     ("spam", :dismissed, "North", 15),
     ("spam", :undecided, "North", 5),
   ]
-  expect last_column(report_of(groups, has_percent: true))
-    == "percent 31.3 68.8 0.0 66.7 25.0 8.3 100.0"
-  expect last_column(report_of(groups, has_subtotals: true, has_percent: true))
+  expect last_column(report_of(groups, percentages)) == "percent 31.3 68.8 0.0 66.7 25.0 8.3 100.0"
+  expect last_column(report_of(groups, both))
     == "percent 31.3 68.8 0.0 100.0 66.7 25.0 8.3 100.0 59.2 34.2 6.6 100.0"
 }
 
 test "a share that's nearly nothing or nearly everything is rounded like any other" {
-  report = report_of(
-    [("spam", :upheld, "North", 5), ("spam", :dismissed, "North", 19_995)],
-    has_percent: true,
-  )
+  report =
+    report_of([("spam", :upheld, "North", 5), ("spam", :dismissed, "North", 19_995)], percentages)
   expect last_column(report) == "percent 0.0 100.0 0.0 100.0"
 }
 
 test "a quarter with no cases has no percentages" {
-  expect lines_of(report_of([], has_percent: true).public_table) == ["total,all,0,n/a"]
-  expect lines_of(report_of([], has_subtotals: true, has_percent: true).public_table)
+  expect lines_of(report_of([], percentages).public_table) == ["total,all,0,n/a"]
+  expect lines_of(report_of([], both).public_table)
     == ["upheld", "dismissed", "undecided", "all"].map(decision => "total,{decision},0,n/a")
 }
 
@@ -360,7 +352,7 @@ test "a percentage that would give a hidden count away isn't given" {
       ("spam", :dismissed, "North", 10),
       ("spam", :undecided, "North", 2),
     ],
-    has_percent: true,
+    percentages,
   )
   expect lines_of(report.public_table) == [
     "spam,upheld,40,40,76.9",
@@ -375,15 +367,14 @@ test "a region named percent is marked in both files, only with percentages" {
     (true, "percent (region)", ",percent (region),total,percent"),
     (false, "percent", ",percent,total"),
   )
-  expect report_of([("spam", :upheld, "percent", 9)], false, has_percent).public_table
+  expect report_of([("spam", :upheld, "percent", 9)], Layout { has_percent }).public_table
     .lines()[0]
     .ends_with("decision{ending}")
 
-  report = report_of(
-    [("spam", :upheld, "percent", 9), ("spam", :dismissed, "percent", 2)],
-    false,
+  report = report_of([("spam", :upheld, "percent", 9), ("spam", :dismissed, "percent", 2)], Layout {
     has_percent,
-  )
+  })
+
   expect lines_of(report.explanation)[0]
     == "spam,upheld,{name},9,protects the small count at spam / dismissed / {name}"
 }
@@ -403,7 +394,8 @@ test "each percentage is true, is only left out near a hidden total, and changes
     (["fake", "scam", "spam"][reason % 3], decision, ["North", "South"][region % 2], 1 + region / 2)
   })
 
-  (without, report) = (report_of(groups, has_subtotals), report_of(groups, has_subtotals, true))
+  without = report_of(groups, Layout { has_subtotals })
+  report = report_of(groups, Layout { has_subtotals, has_percent: true })
   lines = csv.rows(report.public_table, ',')
   expect report.explanation == without.explanation
   expect lines.map(line => copy line[..line.size - 1]) == csv.rows(without.public_table, ',')

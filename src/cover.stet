@@ -1,8 +1,10 @@
 // Puts every small cell on a loop, and gives every small sum of a group a loop that changes it.
-import ./grid { Cell, Grid, has_shape }
-import ./hiding { Threshold, is_small }
+import ./any_table/cell { Cell, has_shape }
+import ./any_table/figure { Threshold, is_small }
+import ./any_table/turn { Turn }
+import ./grid { Grid }
 import ./loops
-import ./shifts { Turn, is_loop, is_on, leaves_group }
+import ./shifts { is_loop, is_on, leaves_group }
 
 // `loops` has each loop by the small cell that it was chosen for. For each cell that's on a loop,
 // `protected` has the small cell that its first was chosen for.

@@ -4,10 +4,10 @@
 // A reader then can't tell the shifted table from the true one.
 part proofs/cube_hiding
 
+import ./any_table/cell { Cell, has_shape }
+import ./any_table/figure { Figure, Threshold, Why, figure_for, is_small }
 import ./cube { Cube, layers }
 import ./cube_search { Finder }
-import ./grid { Cell, has_shape }
-import ./hiding { Figure, Threshold, figure_for, is_small }
 import ./promises
 
 // Returns a figure for every cell of the cube, including the totals.
@@ -186,7 +186,7 @@ pub spec fn could_both_differ(one: Cell, other: Cell, cube: Cube, figures: [List
 }
 
 pub spec fn is_secret_for(
-  why: hiding.Why,
+  why: Why,
   cell: Cell,
   cube: Cube,
   threshold: Int,

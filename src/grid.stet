@@ -1,6 +1,5 @@
 // A rectangle of counts, whose last row and last column hold the totals.
-
-pub data Cell { row: Size, column: Size }
+import ./any_table/cell { Cell, has_shape }
 
 // The height and the width include the totals. `groups` has a number for each of the other rows.
 // Rows with the same number are parts of one thing, whose count a reader may want too.
@@ -13,10 +12,6 @@ pub type Grid {
   claim @height > 0 and @width > 0 and has_shape(@counts, @height, @width)
   claim adds_up(@counts, @height, @width)
   claim @groups.size == @height - 1
-
-pub spec fn has_shape<T: Exact>(rows: [List<T>], height: Int, width: Int) -> Bool {
-  rows.size == height and every row in rows { row.size == width }
-}
 
 // The last cell of every row and every column is the sum of the others.
 pub spec fn adds_up(counts: [List<Int>], height: Int, width: Int) -> Bool {

@@ -1,16 +1,12 @@
 // Decides which cells to hide, and why.
 part proofs/hiding
 
+import ./any_table/cell { Cell, has_shape }
+import ./any_table/figure { Figure, Threshold, figure_for }
+import ./any_table/turn { Turn }
 import ./cover { Cover, is_top_of_small_sum }
-import ./grid { Cell, Grid, adds_up, has_shape }
-import ./shifts { Turn, is_loop, is_on, leaves_group }
-
-// The smallest count, other than zero, that may be shown. With 2, every small count would be known
-// to be a 1.
-pub type Threshold = Int where it >= 3
-
-pub type Why = small | protects(Cell)
-pub type Figure = shown(Size) | hidden(Why)
+import ./grid { Grid, adds_up }
+import ./shifts { is_loop, is_on, leaves_group }
 
 // Returns a figure for every cell of the grid, including the totals.
 pub fn hide(grid: Grid, threshold: Threshold) -> List<List<Figure>> {
@@ -59,13 +55,6 @@ pub fn hide(grid: Grid, threshold: Threshold) -> List<List<Figure>> {
   proof cover_keeps_secrets(cover, grid, threshold, figures)
   if has_lone_hidden_cell(figures, grid.width) { panic("a loop hides two cells of each line") }
   figures
-}
-
-pub fn is_small(count: Size, threshold: Threshold) -> Bool { 0 < count < threshold }
-
-pub fn figure_for(count: Size, threshold: Threshold, protected: Cell?) -> Figure {
-  if is_small(count, threshold) { return :hidden(:small) }
-  if protected is some(cell) { :hidden(:protects(cell)) } else { :shown(count) }
 }
 
 fn has_lone_hidden_cell(figures: [List<Figure>], width: Size) -> Bool {

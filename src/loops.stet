@@ -1,8 +1,10 @@
-// Finds the cells that have to be hidden along with a small one. shifts.stet says what a loop is,
-// and why hiding one is enough.
-import ./grid { Cell, Grid }
-import ./plane { Plane, Price, Route }
-import ./shifts { Turn, is_loop, is_on, leaves_group }
+// Finds the cells that have to be hidden along with a small one. any_table/turn.stet says what a
+// loop is, and why hiding one is enough.
+import ./any_table/cell { Cell }
+import ./any_table/plane { Plane, Price, Route }
+import ./any_table/turn { Turn, can_shift }
+import ./grid { Grid }
+import ./shifts { is_loop, is_on, leaves_group }
 
 // What a loop would hide that isn't hidden already. Earlier fields matter more.
 data Cost { totals: Int = 0, cells: Int = 0, cases: Int = 0 }
@@ -66,10 +68,6 @@ pub fn cheapest_through(
 
   turns
 }
-
-// A reader knows that a zero is never hidden, so a count can't be shifted from zero or to zero. The
-// search is slower if this is two tests.
-pub fn can_shift(count: Int, change: Int) -> Bool { min(count, count + change) > 0 }
 
 fn cost_of_hiding(cell: Cell, grid: Grid) -> Cost {
   Cost { totals: Int(grid.is_total(cell)), cells: 1, cases: grid.count(cell) }

@@ -6,8 +6,8 @@
 import cli
 import io
 import time
+import ./any_table/figure { Threshold }
 import ./cases
-import ./hiding { Threshold }
 import ./outputs
 import ./period { Period, Quarter }
 import ./report { Layout, Report }

@@ -5,11 +5,13 @@
 // either.
 part proofs/percents
 
+import ./any_table/cell { Cell, has_shape }
+import ./any_table/figure { Figure }
 import ./cube { Cube, all_decisions, layers }
 import ./cube_hiding { Move, guessed }
-import ./grid { Cell, Grid, has_shape }
+import ./grid { Grid }
 import ./group_totals
-import ./hiding { Figure, Guess }
+import ./hiding { Guess }
 
 pub type Percent = Decimal(1)
 

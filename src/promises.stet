@@ -1,7 +1,7 @@
 // The three promises about the totals that stay shown in a table with subtotals.
+import ./any_table/cell { Cell }
+import ./any_table/figure { Figure }
 import ./cube { Cube, all_decisions, layers }
-import ./grid { Cell }
-import ./hiding { Figure }
 
 pub fn are_kept(figures: [List<Figure>], cube: Cube, threshold: Int) -> Bool {
   rows = List.filled_by(cube.height(), row => Row {

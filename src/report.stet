@@ -1,10 +1,12 @@
 // Writes the public table and the private explanation, as CSV.
 part report_rules, proofs/report
 
+import ./any_table/cell { Cell, has_shape }
+import ./any_table/figure { Figure, Threshold, Why, is_small }
 import ./cases { Case }
 import ./cube_hiding
-import ./grid { Cell, Grid, has_shape }
-import ./hiding { Figure, Threshold, Why }
+import ./grid { Grid }
+import ./hiding
 import ./names { Names, first_titles }
 import ./percents { Percent, fits_every_cube, fits_every_grid, is_rounded }
 import ./period { Period }
@@ -72,7 +74,7 @@ fn tiny_regions(names: Names, tally: Tally, threshold: Threshold) -> List<Text> 
     invariant are_tiny_regions(tiny, column, names, tally, threshold)
 
     total = tally.rows()[tally.headings.size][column]
-    if hiding.is_small(total, threshold) { tiny.push(names.regions[column]) }
+    if is_small(total, threshold) { tiny.push(names.regions[column]) }
   }
 
   tiny

@@ -1,16 +1,9 @@
 // Checks a loop, and proves that one which passes gives a reader a second table to choose from.
 //
-// A loop is a closed tour of cells that goes along a row, then a column, then a row, and so on. One
-// case can be shifted around it, by raising some of its cells by one and lowering the others, so
-// that every row and column still adds up. If the whole loop is hidden, a reader can't tell the
-// shifted table from the true one by its sums, and so can't work out any count on it.
-//
 // A reader knows that zeros are never hidden. So a loop has no zero on it, and never lowers a 1.
-import ./grid { Cell, Grid, adds_up, column_sum, has_shape, row_sum }
-
-// A cell of a loop, and what the shift adds to it.
-pub data Turn { cell: Cell, change: Change }
-pub type Change = Int where it == 1 or it == -1
+import ./any_table/cell { Cell, has_shape }
+import ./any_table/turn { Turn }
+import ./grid { Grid, adds_up, column_sum, row_sum }
 
 // True if the turns are one closed tour, in order, around which a case can be shifted.
 pub fn is_loop(turns: [Turn], grid: Grid) -> Bool {
@@ -22,8 +15,8 @@ pub fn is_loop(turns: [Turn], grid: Grid) -> Bool {
       and turns.count(other => other.cell == turn.cell) == 1
       and turns.count(other => other.cell.row == turn.cell.row) == 2
       and turns.count(other => other.cell.column == turn.cell.column) == 2
-      and turns.sum(other => other.effect_on_row(turn.cell.row, grid.width)) == 0
-      and turns.sum(other => other.effect_on_column(turn.cell.column, grid.height)) == 0
+      and turns.sum(other => effect_on_row(other, turn.cell.row, grid.width)) == 0
+      and turns.sum(other => effect_on_column(other, turn.cell.column, grid.height)) == 0
   }
 }
 
@@ -32,12 +25,14 @@ fn share_a_line(one: Cell, other: Cell) -> Bool {
 }
 
 // How much this turn adds to the row's sum, less what it adds to the row's total.
-fn Turn.effect_on_row(self, row: Int, width: Size) -> Int {
-  if @cell.row != row { 0 } else if @cell.column == width - 1 { -@change } else { @change }
+fn effect_on_row(turn: Turn, row: Int, width: Size) -> Int {
+  if turn.cell.row != row { return 0 }
+  if turn.cell.column == width - 1 { -turn.change } else { turn.change }
 }
 
-fn Turn.effect_on_column(self, column: Int, height: Size) -> Int {
-  if @cell.column != column { 0 } else if @cell.row == height - 1 { -@change } else { @change }
+fn effect_on_column(turn: Turn, column: Int, height: Size) -> Int {
+  if turn.cell.column != column { return 0 }
+  if turn.cell.row == height - 1 { -turn.change } else { turn.change }
 }
 
 pub fn is_on(cell: Cell, turns: [Turn]) -> Bool { turns.any(turn => turn.cell == cell) }
@@ -88,7 +83,7 @@ pub proof fn shift_gives_another_table(grid: Grid, turns: [Turn]) {
     other[row][grid.width - 1] == row_sum(other, row, grid.width - 1)
   } by {
     row_after_shift(grid, turns, row)
-    prove turns.sum(turn => turn.effect_on_row(row, grid.width)) == 0 by {
+    prove turns.sum(turn => effect_on_row(turn, row, grid.width)) == 0 by {
       cases turns.any(turn => turn.cell.row == row)
     }
   }
@@ -97,7 +92,7 @@ pub proof fn shift_gives_another_table(grid: Grid, turns: [Turn]) {
     other[grid.height - 1][column] == column_sum(other, column, grid.height - 1)
   } by {
     column_after_shift(grid, turns, column)
-    prove turns.sum(turn => turn.effect_on_column(column, grid.height)) == 0 by {
+    prove turns.sum(turn => effect_on_column(turn, column, grid.height)) == 0 by {
       cases turns.any(turn => turn.cell.column == column)
     }
   }
@@ -121,7 +116,7 @@ proof fn row_after_shift(grid: Grid, turns: [Turn], row: Int) {
   require 0 <= row < grid.height
   claim row_sum(shifted(grid, turns), row, grid.width - 1)
       - shifted(grid, turns)[row][grid.width - 1]
-    == turns.sum(turn => turn.effect_on_row(row, grid.width))
+    == turns.sum(turn => effect_on_row(turn, row, grid.width))
 
   if turns.size > 0 { row_after_shift(grid, turns[..turns.size - 1], row) }
 }
@@ -132,7 +127,7 @@ proof fn column_after_shift(grid: Grid, turns: [Turn], column: Int) {
   require 0 <= column < grid.width
   claim column_sum(shifted(grid, turns), column, grid.height - 1)
       - shifted(grid, turns)[grid.height - 1][column]
-    == turns.sum(turn => turn.effect_on_column(column, grid.height))
+    == turns.sum(turn => effect_on_column(turn, column, grid.height))
 
   if turns.size > 0 { column_after_shift(grid, turns[..turns.size - 1], column) }
 }

@@ -1,3 +1,4 @@
+import ./any_table/turn { Change }
 import ./grids { grid_of }
 
 // Each turn is a row, a column and a change.

@@ -1,8 +1,8 @@
 // Tells whether a quarter's cases are too thinly spread to publish. If each is alone in its plain
 // cell, even their total has to be hidden. Unless it could be a larger small count, that tells a
 // reader that every hidden count is 1.
+import ./any_table/figure { Threshold }
 import ./cases { Case }
-import ./hiding { Threshold }
 
 pub fn is_too_thin(counted: [Case], threshold: Threshold) -> Bool {
   claim result == must_refuse(counted, threshold)

@@ -1,6 +1,6 @@
 // Helpers for tests that need a reader who adds and subtracts a grid's rows and columns.
-import ./grid { Cell }
-import ./hiding { Figure }
+import ./any_table/cell { Cell }
+import ./any_table/figure { Figure }
 
 // Returns the hidden cells that follow from adding and subtracting rows and columns, by Gaussian
 // elimination. It knows nothing of loops. With such sums, a pivot is always 1 or -1.

@@ -1,9 +1,10 @@
 // Tabulates cases, with a row for each reason and decision, and a column for each region.
 part proofs/tally
 
+import ./any_table/cell { Cell, has_shape }
 import ./cases { Case, Decision }
 import ./cube { Cube, all_decisions, layers }
-import ./grid { Cell, Grid, has_shape }
+import ./grid { Grid }
 import ./records { Label }
 
 // A row of subtotals has no reason or no decision, and counts the cases with any.

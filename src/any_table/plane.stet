@@ -1,7 +1,7 @@
 // Searches the rows and columns of a table for the cheapest loop. It's run for nearly every small
 // count, so it has to read as little of the table as it can.
-import ./grid { Cell }
-import ./shifts { Change, Turn }
+import ./cell { Cell }
+import ./turn { Change, Turn }
 
 // A row or a column. The rows are numbered first, and then the columns.
 type Line = Size

@@ -1,6 +1,6 @@
 // Helpers for tests that need a cube.
 import ./any_table/cell { Cell }
-import ./cube { Cube }
+import ./with_subtotals/cube { Cube }
 
 // Returns the cube that has these plain rows, three for each reason, and their totals.
 pub fn cube_of(counts: [List<Int>]) -> Cube {

@@ -1,6 +1,6 @@
 // A helper for tests that need a grid.
 import ./any_table/cell { Cell }
-import ./grid { Grid }
+import ./without_subtotals/grid { Grid }
 
 // Returns the grid that has these counts, and their totals. Its rows are grouped in order.
 pub fn grid_of(counts: [List<Int>], rows_per_group: Size = 1) -> Grid {

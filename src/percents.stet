@@ -7,18 +7,18 @@ part proofs/percents
 
 import ./any_table/cell { Cell, has_shape }
 import ./any_table/figure { Figure }
-import ./cube { Cube, all_decisions, layers }
-import ./cube_hiding { Move, guessed }
-import ./grid { Grid }
-import ./group_totals
-import ./hiding { Guess }
+import ./with_subtotals/cube { Cube, all_decisions, layers }
+import ./with_subtotals/cube_hiding { Move, guessed }
+import ./without_subtotals/grid { Grid }
+import ./without_subtotals/grid_hiding { Guess }
+import ./without_subtotals/group_totals
 
 pub type Percent = Decimal(1)
 
 // Returns each row's percentage, or none if it can't be given.
 pub fn in_grid(grid: Grid, figures: [List<Figure>]) -> List<Percent?> {
   proved require has_shape(figures, grid.height, grid.width),
-    hiding.fits(grid.counts, grid, figures)
+    grid_hiding.fits(grid.counts, grid, figures)
   claim result.size == grid.height
 
   // Each is the true one for every table that fits the figures, so it rules none of them out.
@@ -40,7 +40,7 @@ pub fn in_grid(grid: Grid, figures: [List<Figure>]) -> List<Percent?> {
 
 fn for_grid_row(row: Size, grid: Grid, figures: [List<Figure>], is_whole_known: Bool) -> Percent? {
   proved require has_shape(figures, grid.height, grid.width),
-    hiding.fits(grid.counts, grid, figures)
+    grid_hiding.fits(grid.counts, grid, figures)
   proved require row < grid.height, if is_whole_known { group_totals.is_fixed(row, grid, figures) }
   claim if result is some(percent) { fits_every_grid(percent, row, grid, figures) }
   claim if result is none and is_whole_known and figures[row][grid.width - 1] is :shown(_) {
@@ -138,7 +138,7 @@ pub spec fn fits_every_grid(
 
   total = Cell { row, column: grid.width - 1 }
   every guess: Guess {
-    if hiding.fits(guess.counts, grid, figures) {
+    if grid_hiding.fits(guess.counts, grid, figures) {
       is_rounded(percent, guess.counts[row][total.column], grid.group_sum(guess.counts, total))
     }
   }

@@ -1,6 +1,6 @@
-import ./cube_hiding
 import ./cubes { cube_of }
 import ./grids { grid_of }
+import ./with_subtotals/cube_hiding
 
 fn shown(percents: [Percent?]) -> Text {
   percents.map(percent => percent?.text() else "n/a").join(" ")
@@ -9,7 +9,7 @@ fn shown(percents: [Percent?]) -> Text {
 // Returns the percentages for these plain rows, which are three for each reason.
 fn without_subtotals(counts: [List<Int>]) -> Text {
   grid = grid_of(counts, rows_per_group: 3)
-  shown(in_grid(grid, hiding.hide(grid, 5)))
+  shown(in_grid(grid, grid_hiding.hide(grid, 5)))
 }
 
 fn subtotaled(counts: [List<Int>]) -> Text {
@@ -96,7 +96,7 @@ test "a nearby table that fits the figures has the same column of percentages" (
 ) {
   counts = amounts.map(line => line.map(amount => amount.count))
   (grid, cube) = (grid_of(counts, rows_per_group: 3), cube_of(counts))
-  (plain, subtotals) = (hiding.hide(grid, 5), cube_hiding.hide(cube, 5))
+  (plain, subtotals) = (grid_hiding.hide(grid, 5), cube_hiding.hide(cube, 5))
   for other in nearby(counts) {
     (other_grid, other_cube) = (grid_of(other, rows_per_group: 3), cube_of(other))
     if fits(other_grid.counts, plain) { expect in_grid(other_grid, plain) == in_grid(grid, plain) }

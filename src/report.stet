@@ -4,14 +4,14 @@ part report_rules, proofs/report
 import ./any_table/cell { Cell, has_shape }
 import ./any_table/figure { Figure, Threshold, Why, is_small }
 import ./cases { Case }
-import ./cube_hiding
-import ./grid { Grid }
-import ./hiding
 import ./names { Names, first_titles }
 import ./percents { Percent, fits_every_cube, fits_every_grid, is_rounded }
 import ./period { Period }
 import ./sheet
 import ./tally { Tally }
+import ./with_subtotals/cube_hiding
+import ./without_subtotals/grid { Grid }
+import ./without_subtotals/grid_hiding
 
 pub type Report {
   pub readonly public_table: Text,
@@ -82,11 +82,11 @@ fn tiny_regions(names: Names, tally: Tally, threshold: Threshold) -> List<Text> 
 
 fn figures_of(tally: Tally, threshold: Threshold) -> List<List<Figure>> {
   // Report.of's claims name this function, so this ties them to the rules for hiding.
-  claim if tally.counts is :without_subtotals(grid) { result == hiding.hide(grid, threshold) }
+  claim if tally.counts is :without_subtotals(grid) { result == grid_hiding.hide(grid, threshold) }
   claim if tally.counts is :with_subtotals(cube) { result == cube_hiding.hide(cube, threshold) }
 
   match tally.counts {
-    :without_subtotals(grid) => hiding.hide(grid, threshold)
+    :without_subtotals(grid) => grid_hiding.hide(grid, threshold)
     :with_subtotals(cube) => cube_hiding.hide(cube, threshold)
   }
 }

@@ -88,7 +88,7 @@ pub spec fn tell_nothing_new(column: [Percent?], tally: Tally, figures: [List<Fi
 pub spec fn is_true_table(tally: Tally, figures: [List<Figure>]) -> Bool {
   match tally.counts {
     :without_subtotals(grid) =>
-      has_shape(figures, grid.height, grid.width) and hiding.fits(grid.counts, grid, figures)
+      has_shape(figures, grid.height, grid.width) and grid_hiding.fits(grid.counts, grid, figures)
     :with_subtotals(cube) =>
       has_shape(figures, cube.height(), cube.width()) and cube_hiding.fits([], cube, figures)
   }

@@ -3,9 +3,9 @@ part proofs/tally
 
 import ./any_table/cell { Cell, has_shape }
 import ./cases { Case, Decision }
-import ./cube { Cube, all_decisions, layers }
-import ./grid { Grid }
 import ./records { Label }
+import ./with_subtotals/cube { Cube, all_decisions, layers }
+import ./without_subtotals/grid { Grid }
 
 // A row of subtotals has no reason or no decision, and counts the cases with any.
 pub data Heading { reason: Label?, decision: Decision? }

@@ -61,7 +61,7 @@ for options in [[], ["--subtotals"]]:
             assert percent == true, (reason, decision)
         else:
             # It depends on whether the reason's total follows by subtraction, which
-            # src/group_totals.tests checks.
+            # src/without_subtotals/group_totals.tests checks.
             assert percent in (true, "n/a"), (reason, decision)
 
     left_out = sum(row[-1] == "n/a" for row in rows)

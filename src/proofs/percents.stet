@@ -11,7 +11,7 @@ spec fn is_alone_above(end: Int, row: Int, grid: Grid, figures: [List<Figure>]) 
 
 proof fn grid_percent_is_known(percent: Percent, row: Size, grid: Grid, figures: [List<Figure>]) {
   require row < grid.height, has_shape(figures, grid.height, grid.width)
-  require hiding.fits(grid.counts, grid, figures)
+  require grid_hiding.fits(grid.counts, grid, figures)
 
   spec total = Cell { row, column: grid.width - 1 }
 
@@ -23,11 +23,11 @@ proof fn grid_percent_is_known(percent: Percent, row: Size, grid: Grid, figures:
   claim fits_every_grid(percent, row, grid, figures)
 
   prove every guess: Guess {
-    if hiding.fits(guess.counts, grid, figures) {
+    if grid_hiding.fits(guess.counts, grid, figures) {
       is_rounded(percent, guess.counts[row][total.column], grid.group_sum(guess.counts, total))
     }
   } by {
-    if hiding.fits(guess.counts, grid, figures) {
+    if grid_hiding.fits(guess.counts, grid, figures) {
       whole_of_guess(guess.counts, row, grid, figures, grid.height)
       whole_of_guess(grid.counts, row, grid, figures, grid.height)
       same_share(
@@ -49,7 +49,7 @@ proof fn whole_of_guess(
   end: Int,
 ) {
   require row < grid.height, has_shape(figures, grid.height, grid.width), 0 <= end <= grid.height
-  require hiding.fits(grid.counts, grid, figures), hiding.fits(guess, grid, figures)
+  require grid_hiding.fits(grid.counts, grid, figures), grid_hiding.fits(guess, grid, figures)
 
   spec total = Cell { row, column: grid.width - 1 }
   spec whole = grid.group_sum_above(end, guess, total)

@@ -4,8 +4,8 @@
 // A reader then can't tell the shifted table from the true one.
 part proofs/cube_hiding
 
-import ./any_table/cell { Cell, has_shape }
-import ./any_table/figure { Figure, Threshold, Why, figure_for, is_small }
+import ../any_table/cell { Cell, has_shape }
+import ../any_table/figure { Figure, Threshold, Why, figure_for, is_small }
 import ./cube { Cube, layers }
 import ./cube_search { Finder }
 import ./promises
@@ -39,7 +39,7 @@ pub fn hide(cube: Cube, threshold: Threshold) -> List<List<Figure>> {
     }
   }
 
-  cover = Cover.of(cube, threshold)
+  cover = ShiftCover.of(cube, threshold)
   figures = List.filled_by(cube.height(), row => List.filled_by(cube.width(), column => {
     figure_for(cube.counts[row][column], threshold, cover.protected[row][column])
   }))
@@ -57,12 +57,12 @@ pub data Move { cell: Cell, change: Int }
 
 // `shifts` has each shift by the small count that it was chosen for. For each figure that a shift
 // changes, `protected` has the small count that its first was chosen for.
-data Cover { shifts: Map<Cell, List<Move>>, protected: List<List<Cell?>> }
+data ShiftCover { shifts: Map<Cell, List<Move>>, protected: List<List<Cell?>> }
 
-fn Cover.of(cube: Cube, threshold: Threshold) -> Cover {
+fn ShiftCover.of(cube: Cube, threshold: Threshold) -> ShiftCover {
   var finder = Finder.of(cube)
   var is_hidden = cube.counts.map(line => line.map(count => is_small(count, threshold)))
-  var cover = Cover {
+  var cover = ShiftCover {
     shifts: Map(),
     protected: List.filled(cube.height(), List<Cell?>.filled(cube.width(), none)),
   }
@@ -99,14 +99,14 @@ fn small_cells(cube: Cube, threshold: Threshold) -> List<Cell> {
 // ## The checks
 
 // True if each shift is hidden whole, and each small or protected figure is changed by its shift.
-fn Cover.is_sound(self, cube: Cube, threshold: Threshold, figures: [List<Figure>]) -> Bool {
+fn ShiftCover.is_sound(self, cube: Cube, threshold: Threshold, figures: [List<Figure>]) -> Bool {
   (every _, moves in @shifts { is_hidden_shift(moves, cube, figures) })
     and every row in 0..cube.height() {
       every column in 0..cube.width() { @accounts_for(Cell { row, column }, cube, threshold) }
     }
 }
 
-fn Cover.accounts_for(self, cell: Cell, cube: Cube, threshold: Threshold) -> Bool {
+fn ShiftCover.accounts_for(self, cell: Cell, cube: Cube, threshold: Threshold) -> Bool {
   small = @protected[cell.row][cell.column] else return not is_small(cube.count(cell), threshold)
   moves = @shifts.get(small) else return false
   cube.count(cell) > 0

@@ -2,12 +2,13 @@
 // change with it are the ones to hide. None of this is proved, so the caller checks the answer.
 //
 // Each layer of the cube is a table of reasons and regions, so a case can be shifted around a loop
-// in it, as turn.stet says. The layers still add up if a second one has the same loop. That's
-// either another decision's, which goes the opposite way, or their sum's, which goes the same way.
-// Where zeros and 1s leave no cheap loop that suits two layers, several loops are added together.
-import ./any_table/cell { Cell }
-import ./any_table/plane { Plane, Price }
-import ./any_table/turn { Change, Turn, can_shift }
+// in it, as any_table/turn.stet says. The layers still add up if a second one has the same loop.
+// That's either another decision's, which goes the opposite way, or their sum's, which goes the
+// same way. Where zeros and 1s leave no cheap loop that suits two layers, several loops are added
+// together.
+import ../any_table/cell { Cell }
+import ../any_table/plane { Plane, Price }
+import ../any_table/turn { Change, Turn, can_shift }
 import ./cube { Cube, Rank, all_decisions, layers }
 
 // What a shift adds to each figure that it changes, including the totals.

@@ -1,7 +1,7 @@
 // The counts of a table with subtotals, which adds up across the reasons, the decisions and the
 // regions. It's laid out as it's published. Each reason has four rows, of which the last is for all
 // decisions. The last four rows are for all reasons, and the last column is for all regions.
-import ./any_table/cell { Cell, has_shape }
+import ../any_table/cell { Cell, has_shape }
 
 // A layer has one row of each reason's four. Three are for a decision, and the last is their sum.
 pub const layers = 4

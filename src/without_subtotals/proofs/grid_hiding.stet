@@ -1,8 +1,8 @@
-part of hiding
+part of grid_hiding
 
 // Every hidden cell is on one of the cover's loops, and all of that loop is hidden.
 proof fn cover_keeps_secrets(
-  cover: Cover,
+  cover: LoopCover,
   grid: Grid,
   threshold: Threshold,
   figures: [List<Figure>],
@@ -64,7 +64,7 @@ proof fn hidden_loop_keeps_secret(cell: Cell, turns: [Turn], grid: Grid, figures
   require fits(grid.counts, grid, figures)
   claim could_differ(cell, grid, figures)
 
-  shifts.shift_gives_another_table(grid, turns)
+  loops.shift_gives_another_table(grid, turns)
 }
 
 // The first row above `end` in which the cell's group has a case.
@@ -114,8 +114,8 @@ proof fn hidden_loop_keeps_sum(
   require fits(grid.counts, grid, figures)
   claim sum_could_differ(cell, grid, figures)
 
-  shifts.shift_gives_another_table(grid, turns)
-  spec other = shifts.shifted(grid, turns)
+  loops.shift_gives_another_table(grid, turns)
+  spec other = loops.shifted(grid, turns)
   one_change_changes_sum(grid, other, cell, top.row, grid.height)
 }
 

@@ -1,5 +1,5 @@
-import ./grids { grid_of }
-import ./subtraction { has_solved_sum }
+import ../grids { grid_of }
+import ../subtraction { has_solved_sum }
 
 // Says which totals are known in a grid of three rows to a group, which ends with its row of
 // totals. The picture has an x for each hidden cell.

@@ -1,18 +1,18 @@
 // Puts every small cell on a loop, and gives every small sum of a group a loop that changes it.
-import ./any_table/cell { Cell, has_shape }
-import ./any_table/figure { Threshold, is_small }
-import ./any_table/turn { Turn }
+import ../any_table/cell { Cell, has_shape }
+import ../any_table/figure { Threshold, is_small }
+import ../any_table/turn { Turn }
 import ./grid { Grid }
-import ./loops
-import ./shifts { is_loop, is_on, leaves_group }
+import ./grid_search
+import ./loops { is_loop, is_on, leaves_group }
 
 // `loops` has each loop by the small cell that it was chosen for. For each cell that's on a loop,
 // `protected` has the small cell that its first was chosen for.
-pub data Cover { loops: Map<Cell, List<Turn>>, protected: List<List<Cell?>> }
+pub data LoopCover { loops: Map<Cell, List<Turn>>, protected: List<List<Cell?>> }
 
 // Each loop is a true one through a small cell, and the protected cells are just those on the
 // loops.
-pub spec fn Cover.is_sound(self, grid: Grid, threshold: Threshold) -> Bool {
+pub spec fn LoopCover.is_sound(self, grid: Grid, threshold: Threshold) -> Bool {
   has_shape(@protected, grid.height, grid.width)
     and every small, turns in @loops {
       is_loop(turns, grid)
@@ -30,13 +30,13 @@ pub spec fn Cover.is_sound(self, grid: Grid, threshold: Threshold) -> Bool {
     }
 }
 
-pub fn Cover.of(grid: Grid, threshold: Threshold) -> Cover {
+pub fn LoopCover.of(grid: Grid, threshold: Threshold) -> LoopCover {
   claim result.is_sound(grid, threshold)
   claim every row in 0..grid.height { result.has_small_cells(row, grid.width, grid, threshold) }
 
-  plane = loops.plane_of(grid)
+  plane = grid_search.plane_of(grid)
   var is_hidden = grid.counts.map(line => line.map(count => is_small(count, threshold)))
-  var cover = Cover {
+  var cover = LoopCover {
     loops: Map(),
     protected: List.filled(grid.height, List<Cell?>.filled(grid.width, none)),
   }
@@ -58,7 +58,7 @@ pub fn Cover.of(grid: Grid, threshold: Threshold) -> Cover {
       small = Cell { row, column }
       hides_sum = starts_small_sum(small, grid, threshold)
       if cover.protected[row][column] is not none and not hides_sum { continue }
-      turns = loops.cheapest_through(small, grid, plane, is_hidden, hides_sum)
+      turns = grid_search.cheapest_through(small, grid, plane, is_hidden, hides_sum)
       for turn in turns { is_hidden[turn.cell.row][turn.cell.column] = true }
       mark(turns, small, edit cover.protected)
       prove not cover.loops.has(small)
@@ -95,7 +95,7 @@ pub spec fn is_top_of_small_sum(cell: Cell, grid: Grid, threshold: Threshold) ->
 
 // The row's small cells are protected, as far as the column `end`, and so are the small sums that
 // start at them.
-pub spec fn Cover.has_small_cells(
+pub spec fn LoopCover.has_small_cells(
   self,
   row: Int,
   end: Int,

@@ -1,12 +1,12 @@
-// Decides which cells to hide, and why.
-part proofs/hiding
+// Decides which cells to hide in a table without subtotals, and why.
+part proofs/grid_hiding
 
-import ./any_table/cell { Cell, has_shape }
-import ./any_table/figure { Figure, Threshold, figure_for }
-import ./any_table/turn { Turn }
-import ./cover { Cover, is_top_of_small_sum }
+import ../any_table/cell { Cell, has_shape }
+import ../any_table/figure { Figure, Threshold, figure_for }
+import ../any_table/turn { Turn }
 import ./grid { Grid, adds_up }
-import ./shifts { is_loop, is_on, leaves_group }
+import ./loop_cover { LoopCover, is_top_of_small_sum }
+import ./loops { is_loop, is_on, leaves_group }
 
 // Returns a figure for every cell of the grid, including the totals.
 pub fn hide(grid: Grid, threshold: Threshold) -> List<List<Figure>> {
@@ -47,7 +47,7 @@ pub fn hide(grid: Grid, threshold: Threshold) -> List<List<Figure>> {
   // A zero is never hidden, and nor is anything else without a reason.
   claim has_true_reasons(result, grid, threshold)
 
-  cover = Cover.of(grid, threshold)
+  cover = LoopCover.of(grid, threshold)
   figures = List.filled_by(grid.height, row => List.filled_by(grid.width, column => {
     figure_for(grid.counts[row][column], threshold, cover.protected[row][column])
   }))

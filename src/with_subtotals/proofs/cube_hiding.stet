@@ -2,7 +2,7 @@ part of cube_hiding
 
 // Every hidden figure is changed by one of the cover's shifts, and each of those fits.
 proof fn cover_keeps_secrets(
-  cover: Cover,
+  cover: ShiftCover,
   cube: Cube,
   threshold: Threshold,
   figures: [List<Figure>],

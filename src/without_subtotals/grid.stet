@@ -1,5 +1,5 @@
-// A rectangle of counts, whose last row and last column hold the totals.
-import ./any_table/cell { Cell, has_shape }
+// The counts of a table without subtotals: a rectangle whose last row and last column are totals.
+import ../any_table/cell { Cell, has_shape }
 
 // The height and the width include the totals. `groups` has a number for each of the other rows.
 // Rows with the same number are parts of one thing, whose count a reader may want too.

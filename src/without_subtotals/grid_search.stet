@@ -1,10 +1,10 @@
 // Finds the cells that have to be hidden along with a small one. any_table/turn.stet says what a
 // loop is, and why hiding one is enough.
-import ./any_table/cell { Cell }
-import ./any_table/plane { Plane, Price, Route }
-import ./any_table/turn { Turn, can_shift }
+import ../any_table/cell { Cell }
+import ../any_table/plane { Plane, Price, Route }
+import ../any_table/turn { Turn, can_shift }
 import ./grid { Grid }
-import ./shifts { is_loop, is_on, leaves_group }
+import ./loops { is_loop, is_on, leaves_group }
 
 // What a loop would hide that isn't hidden already. Earlier fields matter more.
 data Cost { totals: Int = 0, cells: Int = 0, cases: Int = 0 }

@@ -1,6 +1,6 @@
 import random
-import ./grids { grid_of }
-import ./subtraction { has_solved_sum, solved_by_subtraction }
+import ../grids { grid_of }
+import ../subtraction { has_solved_sum, solved_by_subtraction }
 
 // Draws a small cell as s, and one that's hidden to protect another as p.
 fn drawn(counts: [List<Int>], threshold: Threshold = 5) -> List<Text> {

@@ -1,5 +1,5 @@
 import random
-import ./cubes { cube_of, with_subtotals }
+import ../cubes { cube_of, with_subtotals }
 
 // Draws a small figure as s, and one that's hidden to protect another as p.
 fn drawn(counts: [List<Int>]) -> List<Text> {

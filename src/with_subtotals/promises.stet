@@ -1,6 +1,6 @@
 // The three promises about the totals that stay shown in a table with subtotals.
-import ./any_table/cell { Cell }
-import ./any_table/figure { Figure }
+import ../any_table/cell { Cell }
+import ../any_table/figure { Figure }
 import ./cube { Cube, all_decisions, layers }
 
 pub fn are_kept(figures: [List<Figure>], cube: Cube, threshold: Int) -> Bool {

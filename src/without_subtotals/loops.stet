@@ -1,8 +1,8 @@
 // Checks a loop, and proves that one which passes gives a reader a second table to choose from.
 //
 // A reader knows that zeros are never hidden. So a loop has no zero on it, and never lowers a 1.
-import ./any_table/cell { Cell, has_shape }
-import ./any_table/turn { Turn }
+import ../any_table/cell { Cell, has_shape }
+import ../any_table/turn { Turn }
 import ./grid { Grid, adds_up, column_sum, row_sum }
 
 // True if the turns are one closed tour, in order, around which a case can be shifted.

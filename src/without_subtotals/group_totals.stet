@@ -7,10 +7,10 @@
 part proofs/group_totals
 
 import graph
-import ./any_table/cell { Cell, has_shape }
-import ./any_table/figure { Figure }
+import ../any_table/cell { Cell, has_shape }
+import ../any_table/figure { Figure }
 import ./grid { Grid, adds_up, column_sum, row_sum }
-import ./hiding { Guess, fits }
+import ./grid_hiding { Guess, fits }
 
 // For each row, says whether its group's total follows from the shown figures. It does if none of
 // the group's hidden totals is linked to a hidden total of another group.

@@ -2,10 +2,10 @@
 // change with it are the ones to hide. None of this is proved, so the caller checks the answer.
 //
 // Each layer of the cube is a table of reasons and regions, so a case can be shifted around a loop
-// in it, as any_table/turn.stet says. The layers still add up if a second one has the same loop.
-// That's either another decision's, which goes the opposite way, or their sum's, which goes the
-// same way. Where zeros and 1s leave no cheap loop that suits two layers, several loops are added
-// together.
+// in it, as any_table/turn.stet says. The layers still add up if a second one, its twin, has the
+// same loop. That's either another decision's, which goes the opposite way, or their sum's, which
+// goes the same way. Where zeros and 1s leave no cheap loop that suits two layers, several loops
+// are added together.
 import ../any_table/cell { Cell }
 import ../any_table/plane { Plane, Price }
 import ../any_table/turn { Change, Turn, can_shift }
@@ -34,31 +34,35 @@ Cost is Price {
 // Hiding any figure costs more than this, so as a limit it only allows what's hidden already.
 const next_to_nothing = Cost { cases: 1 }
 
-// For a layer and a second one, the turns that the counts of both allow.
+// For a layer and its twin, the turns that the counts of both allow.
 type Planes = Map<(Size, Size), Plane>
 
-// What's kept from one small count of a cube to the next. `spares` has what was last added to a
-// first loop to spare some figures, by that loop's two layers and its change to the small count.
-pub type Finder { planes: Planes, spares: Map<(Size, Size, Change), Shift> }
+// How a shift begins: the two layers of its first loop, and what that adds to the small count.
+data Opening { layer: Size, twin_layer: Size, change: Change }
+
+// A first loop may change totals that should stay shown, and then more loops are added to undo
+// those changes. Their sum is a repair. Small counts with the same opening often need the same
+// repair, and it's slow to find, so `repairs` keeps the latest for each opening.
+pub type Finder { planes: Planes, repairs: Map<Opening, Shift> }
 
 pub fn Finder.of(cube: Cube) -> Finder {
   var planes: Planes = Map()
   for layer in 0..layers {
-    for other in 0..layers {
-      if other == layer { continue }
-      planes[(layer, other)] = Plane.of(cube.reasons + 1, cube.width(), turn => {
-        (one, twin) = in_layers(turn, layer, other)
-        can_shift(cube.count(one.cell), one.change)
+    for twin_layer in 0..layers {
+      if twin_layer == layer { continue }
+      planes[(layer, twin_layer)] = Plane.of(cube.reasons + 1, cube.width(), turn => {
+        (own, twin) = in_layers(turn, layer, twin_layer)
+        can_shift(cube.count(own.cell), own.change)
           and can_shift(cube.count(twin.cell), twin.change)
       })
     }
   }
 
-  Finder { planes, spares: Map() }
+  Finder { planes, repairs: Map() }
 }
 
-// `other` is the second layer of the last loop that was added.
-data Offer { shift: Shift, cost: Cost, other: Size }
+// `twin_layer` is that of the last loop that was added.
+data Offer { shift: Shift, cost: Cost, twin_layer: Size }
 data Search { small: Cell, cube: read Cube, planes: read Planes, is_hidden: [List<Bool>] }
 
 // This spares the totals that NOTES.md promises. Take a plain cell in the small count and one
@@ -71,7 +75,7 @@ pub fn Finder.shift_for(edit self, small: Cell, cube: Cube, is_hidden: [List<Boo
   require cube.count(small) > 0
 
   search = Search { small, cube, planes: @planes, is_hidden }
-  if search.free_shift(@spares) is some(free) { return free }
+  if search.free_shift(@repairs) is some(free) { return free }
 
   var best: Offer? = none
   for change in [1, -1] {
@@ -79,8 +83,9 @@ pub fn Finder.shift_for(edit self, small: Cell, cube: Cube, is_hidden: [List<Boo
     first = search.with_loop(Map(), Turn { cell: small, change }, limit: none) else continue
     offer = search.improved(first)
     if best is some(known) and known.cost <= offer.cost { continue }
-    spare = difference(offer.shift, first.shift)
-    if not spare.is_empty() { @spares[(small.row % layers, first.other, change)] = spare }
+    opening = Opening { layer: small.row % layers, twin_layer: first.twin_layer, change }
+    repair = difference(offer.shift, first.shift)
+    if not repair.is_empty() { @repairs[opening] = repair }
     best = offer
   }
 
@@ -94,14 +99,14 @@ fn difference(take shift: Shift, part: Shift) -> Shift {
 }
 
 // Most small counts have a shift that hides nothing more, and it's far quicker to look just for
-// that. It may be one loop, with or without what was added to an earlier count's.
-fn Search.free_shift(self, spares: Map<(Size, Size, Change), Shift>) -> Shift? {
-  for (layer, other, change), spare in spares {
-    if layer != @small.row % layers or spare.has(@small) { continue }
-    first = Turn { cell: @small, change }
-    offer = @with_loop_in(other, spare, first, limit: next_to_nothing) else continue
+// that. It may be one loop, with or without an earlier count's repair.
+fn Search.free_shift(self, repairs: Map<Opening, Shift>) -> Shift? {
+  for opening, repair in repairs {
+    if opening.layer != @small.row % layers or repair.has(@small) { continue }
+    first = Turn { cell: @small, change: opening.change }
+    offer = @with_loop_in(opening.twin_layer, repair, first, limit: next_to_nothing) else continue
 
-    // The spare may lower a 1 that only the earlier loop had raised.
+    // The repair may lower a 1 that only the earlier loop had raised.
     if offer.shift.all((cell, sum) => @cube.count(cell) + sum > 0) { return offer.shift }
   }
 
@@ -131,15 +136,17 @@ fn Search.improved(self, take offer: Offer) -> Offer {
 // result that costs less than the limit.
 fn Search.with_loop(self, shift: Shift, first: Turn, limit: Cost?) -> Offer? {
   var best: Offer? = none
-  for other in 0..layers {
-    if other == first.cell.row % layers { continue }
-    if @with_loop_in(other, shift, first, best?.cost else limit) is some(better) { best = better }
+  for twin_layer in 0..layers {
+    if twin_layer == first.cell.row % layers { continue }
+    if @with_loop_in(twin_layer, shift, first, best?.cost else limit) is some(better) {
+      best = better
+    }
   }
 
   best
 }
 
-fn Search.with_loop_in(self, other: Size, shift: Shift, first: Turn, limit: Cost?) -> Offer? {
+fn Search.with_loop_in(self, twin_layer: Size, shift: Shift, first: Turn, limit: Cost?) -> Offer? {
   layer = first.cell.row % layers
   start = Turn { ..first, cell: Cell { ..first.cell, row: first.cell.row / layers } }
 
@@ -148,36 +155,37 @@ fn Search.with_loop_in(self, other: Size, shift: Shift, first: Turn, limit: Cost
     if @cube.count(cell) == 1 { Cell { ..cell, row: cell.row / layers } } else { none }
   })
 
-  plane = @planes[(layer, other)]
+  plane = @planes[(layer, twin_layer)]
   route = try plane.cheapest_loop<Cost>(start, limit, raised, turn => {
-    @plus_both(Cost {}, in_layers(turn, layer, other), shift)
+    @cost_of_pair(in_layers(turn, layer, twin_layer), shift)
   })
 
   var sum = copy shift
   for turn in route.turns {
-    (one, twin) = in_layers(turn, layer, other)
-    for each in [one, twin] { sum.get_or_insert(each.cell, 0) += each.change }
+    (own, twin) = in_layers(turn, layer, twin_layer)
+    for each in [own, twin] { sum.get_or_insert(each.cell, 0) += each.change }
   }
 
   sum.retain((_, change) => change != 0)
   var cost = Cost {}
   for cell, _ in sum { cost = @plus_hiding(cost, cell) }
-  if limit is not some(most) or cost < most { Offer { shift: sum, cost, other } } else { none }
+  if limit is not some(most) or cost < most { Offer { shift: sum, cost, twin_layer } } else { none }
 }
 
 // Returns the two turns in the cube that a turn among the reasons and the regions stands for.
-fn in_layers(turn: Turn, layer: Size, other: Size) -> (Turn, Turn) {
+fn in_layers(turn: Turn, layer: Size, twin_layer: Size) -> (Turn, Turn) {
   (top, column) = (turn.cell.row * layers, turn.cell.column)
-  is_same_way = layer == all_decisions or other == all_decisions
+  is_same_way = layer == all_decisions or twin_layer == all_decisions
   change = if is_same_way { turn.change } else { -turn.change }
   (
     Turn { cell: Cell { row: top + layer, column }, change: turn.change },
-    Turn { cell: Cell { row: top + other, column }, change },
+    Turn { cell: Cell { row: top + twin_layer, column }, change },
   )
 }
 
-inline fn Search.plus_both(self, cost: Cost, turns: (Turn, Turn), shift: Shift) -> Cost? {
-  @plus_turn(try @plus_turn(cost, turns.0, shift), turns.1, shift)
+// Returns the cost of adding a turn and its twin to the shift, or none if either can't be added.
+inline fn Search.cost_of_pair(self, turns: (Turn, Turn), shift: Shift) -> Cost? {
+  @plus_turn(try @plus_turn(Cost {}, turns.0, shift), turns.1, shift)
 }
 
 // Returns none if the turn can't be added to the shift. A figure that the shift changes has been

@@ -92,7 +92,7 @@ test "what's kept from earlier counts only changes a shift to a true one that hi
     for column, count in line {
       if not (0 < count < 5) { continue }
       small = Cell { row, column }
-      var fresh = Finder { ..finder, spares: Map() }
+      var fresh = Finder { ..finder, repairs: Map() }
       shift = finder.shift_for(small, cube, is_hidden)
       expect shift.has(small) and shift.all((cell, change) => cube.count(cell) + change > 0)
       expect shift == fresh.shift_for(small, cube, is_hidden)

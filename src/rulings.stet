@@ -14,13 +14,6 @@ pub fn standing(rulings: [Ruling], cutoff: Moment) -> Ruling? {
   claim if result is some(stands) { rulings.has(stands) and stands.at <= cutoff }
 
   // A decision that had been replaced or reversed by the cutoff never stands.
-  claim if result is some(stands) {
-    every other in rulings {
-      not (stands.at < other.at <= cutoff)
-        and not (other.at == stands.at and other.forum == :appeal and stands.forum == :moderation)
-    }
-  }
-
   claim if result is some(ruling) { is_standing(ruling, rulings, cutoff) }
 
   rulings.filter(ruling => ruling.at <= cutoff).max_by(ruling => ruling.rank())

@@ -3,127 +3,16 @@ import csv
 import file_details
 import io
 import server/scenarios {
-  Behavior, FakeResponse, PeerRequest, Peers, check_concurrent, main_host, peer_address, read_file,
-  run_command, write_file, set_peer, set_peer_behavior,
+  Behavior, Peers, check_concurrent, main_host, peer_address, read_file, run_command, write_file,
+  set_peer, set_peer_behavior,
 }
 import ./cases { Decision }
+import ./test_helpers/fake_servers { FakeServers, Flaw }
+import ./test_helpers/records { Group, complaint, complaints_in, group, merge, only_page, reversal }
 
 with scenarios
 
-// ## The fake servers
-
-fn complaint(id: Str, region: Str, verdict: Str, merged: Str = "null") -> Text {
-  """
-    \{"id": "{id}", "opened_at": "2026-11-01T09:00:00Z", "region": "{region}", "reason": "spam",
-    "decisions": [\{"verdict": "{verdict}", "at": "2026-11-02T09:00:00+01:00"}], "merged": {merged}}
-    """
-}
-
-fn merge(into: Str) -> Text { "\{\"into\": \"{into}\", \"at\": \"2026-11-03T00:00:00Z\"}" }
-
-fn reversal(id: Str, case_id: Str, day: Str) -> Text {
-  """
-    \{"id": "{id}", "case_id": "{case_id}", "outcome": "reversed_to_dismissed",
-    "decided_at": "{day}T00:00:00Z"}
-    """
-}
-
-// North has six cases that were upheld, and South has five that were upheld and five dismissed.
-fn some_complaints() -> List<Text> {
-  List.filled_by(6, n => complaint("n{n}", "North", "upheld"))
-    + List.filled_by(
-      10,
-      n => complaint("s{n}", "South", if n < 5 { "upheld" } else { "dismissed" }),
-    )
-    + [complaint("twin", "South", "upheld", merge("n0"))]
-}
-
-// One of North's cases is reversed before the cutoff, and two more after it.
-fn some_appeals() -> List<Text> {
-  [
-    reversal("a1", "twin", "2027-01-05"),
-    reversal("a2", "n1", "2027-01-08"),
-    reversal("a3", "n2", "2027-01-09"),
-  ]
-}
-
-// What can be wrong with one page, and what the command says about it.
-table Flaw       | message: Str {
-  newer_snapshot | "it changed between two pages"
-  other_total    | "it changed between two pages"
-  lost_record    | ""
-  extra_record   | "its total is"
-  repeated_id    | "twice"
-  cut_off        | ""
-  unknown_field  | "isn't allowed here"
-  server_error   | "500"
-}
-
-// Each listing has three pages. Only the server that's named by `odd` is affected by the rest.
-shared type FakeServers {
-  odd: Text = "",
-  as_of: Text = "2027-01-09T00:00:00Z",
-  flaw: (Flaw, Size)? = none,
-  failures_left: Size = 0,
-}
-
-FakeServers is Peers {
-  fn respond(edit self, request: PeerRequest) -> FakeResponse {
-    expect request.header("authorization") == "Bearer {request.peer}-placeholder"
-    if request.peer == @odd and @failures_left > 0 {
-      @failures_left -= 1
-      return FakeResponse { status: 503 }
-    }
-
-    (records, page_size) = match (request.peer[..], request.route[..]) {
-      ("moderation", ["GET", "cases"]) => (some_complaints(), 7)
-      ("appeals", ["GET", "appeals"]) => (some_appeals(), 1)
-      else => return FakeResponse { status: 404 }
-    }
-
-    // The cursor has characters that mean something in a URL.
-    page = (request.query.get("cursor") else "a+b&0").trim_prefix("a+b&").to_int()
-      else return FakeResponse { status: 400 }
-    next = if page < 2 { "\"a+b&{page + 1}\"" } else { "null" }
-    var items = copy records[page * page_size..min((page + 1) * page_size, records.size)]
-    var as_of = if request.peer == @odd { @as_of } else { "2027-01-09T00:00:00Z" }
-    var total = records.size, end = "}"
-    if request.peer == @odd and @flaw is some((flaw, flawed_page)) and flawed_page == page {
-      match flaw {
-        :newer_snapshot => as_of = "2027-01-09T00:00:01Z"
-        :other_total => total += 1
-        :lost_record => items.truncate(items.size - 1)
-        :extra_record => items.push(items[0].replace(`"id": "`, `"id": "extra-`))
-        :repeated_id => items[0] = records[(page + 1) % 3 * page_size]
-        :cut_off => end = ""
-        :unknown_field => items[0] = items[0].replace(`"id"`, `"surprise": 1, "id"`)
-        :server_error => return FakeResponse { status: 500 }
-      }
-    }
-
-    body = """
-      \{"as_of": "{as_of}", "total": {total}, "next": {next}, "items": [{items.join(",")}]{end}
-      """
-    FakeResponse { body }
-  }
-}
-
-fn FakeServers.spoil(edit self, server: Str, flaw: Flaw, page: Size) {
-  @odd = server
-  @flaw = (flaw, page)
-}
-
-fn FakeServers.take_snapshot(edit self, server: Str, as_of: Str) {
-  @odd = server
-  @as_of = as_of
-}
-
-fn FakeServers.fail_next(edit self, server: Str, calls: Size) {
-  @odd = server
-  @failures_left = calls
-}
-
-with Peers = FakeServers {}
+with Peers = FakeServers.new()
 
 fn with_servers(scene: fn()) {
   variables: [Str] = [
@@ -135,7 +24,18 @@ fn with_servers(scene: fn()) {
   scenarios.run(main, autostart: false, settings: variables, scene)
 }
 
+// The servers list just these complaints, and no appeals.
+fn with_complaints(records: [Text], scene: fn()) {
+  with_servers(() => {
+    set_peer_behavior("moderation", Behavior { body: only_page(records) })
+    set_peer_behavior("appeals", Behavior { body: only_page([]) })
+    scene()
+  })
+}
+
 const command = "2026-Q4 --cutoff 2027-01-07T00:00:00Z --public table.csv --private why.csv"
+
+fn either_way() -> Text { each("{command}", "{command} --subtotals") }
 
 const expected_table = """
   \u{feff}quarter,cutoff,reason,decision,North,South,total
@@ -165,6 +65,14 @@ fn expect_refused(arguments: Str, exit_code: Int, message: Str, detail: Str = ""
   run = run_command(arguments)
   expect run.exit_code == exit_code and run.stderr.contains(message) and run.stderr.contains(detail)
   expect read_file("table.csv") is none and read_file("why.csv") is none
+}
+
+fn mode_of(file: Path) -> Int? {
+  main_host().run_function(() => file_details.metadata(file, follow: true)?.mode)
+}
+
+fn set_mode(file: Path, mode: Int) {
+  main_host().run_function(() => file_details.chmod(file, mode))
 }
 
 // ## Reading the servers
@@ -307,16 +215,18 @@ test "nothing is published if either server refuses or is down" {
 }
 
 test "nothing is published from a listing that's old, damaged or has a strange record" {
-  page = `{"as_of": "2027-01-09T00:00:00Z", "total": 1, "items": [RECORD]}`
-  record = complaint("n0", "North", "upheld")
+  record = complaint("n0", "North", :upheld)
   (body, message) = each(
-    (page.replace("RECORD", record).replace("01-09", "01-06"), "before the cutoff"),
-    (page.replace("RECORD]}", record), "the moderation server's listing"),
-    (page.replace("RECORD", record.replace("merged", "merged_into")), "Did you mean merged?"),
-    (page.replace("RECORD", record.replace("North", " ")), "can't be blank"),
-    (page.replace("RECORD", record), "appeal a1 is about case twin"),
-    (page.replace("RECORD", record.replace("null", merge("gone"))), "merged into case gone"),
-    (page.replace("RECORD", record.replace("null", merge("n0"))), "lead back to it"),
+    (only_page([record], as_of: "2027-01-06T00:00:00Z"), "before the cutoff"),
+    (only_page([record]).replace("null}]}", "null}"), "the moderation server's listing"),
+    (only_page([record.replace("merged", "merged_into")]), "Did you mean merged?"),
+    (only_page([complaint("n0", " ", :upheld)]), "can't be blank"),
+    (only_page([record]), "appeal a1 is about case twin"),
+    (
+      only_page([complaint("n0", "North", :upheld, merged: merge("gone"))]),
+      "merged into case gone",
+    ),
+    (only_page([complaint("n0", "North", :upheld, merged: merge("n0"))]), "lead back to it"),
   )
   with_servers(() => {
     set_peer_behavior("moderation", Behavior { body })
@@ -325,7 +235,6 @@ test "nothing is published from a listing that's old, damaged or has a strange r
 }
 
 test "nothing is published from an appeal that's strange, or that has no decision to reverse" {
-  page = `{"as_of": "2027-01-09T00:00:00Z", "total": 1, "items": [RECORD]}`
   record = reversal("a1", "n0", "2027-01-05")
   (strange, message) = each(
     (record.replace("reversed_to_dismissed", "reversed"), "the appeals server's listing"),
@@ -337,62 +246,22 @@ test "nothing is published from an appeal that's strange, or that has no decisio
     ),
   )
   with_servers(() => {
-    set_peer_behavior("appeals", Behavior { body: page.replace("RECORD", strange) })
+    set_peer_behavior("appeals", Behavior { body: only_page([strange]) })
     expect_refused(command, 1, message)
   })
 }
 
 test "a case isn't published as undecided when an appeal has affirmed its decision" {
-  page = `{"as_of": "2027-01-09T00:00:00Z", "total": 1, "items": [RECORD]}`
-  undecided = complaint("n0", "North", "upheld").replace("2026-11-02", "2027-01-08")
+  undecided = complaint("n0", "North", :undecided)
   affirmed = reversal("a1", "n0", "2027-01-05").replace("reversed_to_dismissed", "affirmed")
   with_servers(() => {
-    set_peer_behavior("moderation", Behavior { body: page.replace("RECORD", undecided) })
-    set_peer_behavior("appeals", Behavior { body: page.replace("RECORD", affirmed) })
+    set_peer_behavior("moderation", Behavior { body: only_page([undecided]) })
+    set_peer_behavior("appeals", Behavior { body: only_page([affirmed]) })
     expect_refused(command, 1, "case n0", "lists no decision before it")
   })
 }
 
 // ## Tiny regions
-
-// A reason, a decision, a region, and how many complaints have them.
-data Group { reason: Text, decision: Decision, region: Text, count: Int }
-
-fn group(reason: Str, decision: Decision, region: Str, count: Int) -> Group {
-  Group { reason, decision, region, count }
-}
-
-fn complaints_in(groups: [Group]) -> List<Text> {
-  var records = List<Text>()
-  for Group { reason, decision, region, count } in groups {
-    for _ in 0..count {
-      record = complaint("c{records.size}", region, decision.name).replace("spam", reason)
-
-      // A decision from after the cutoff leaves the case undecided.
-      too_late = record.replace("undecided", "upheld").replace("2026-11-02", "2027-01-08")
-      records.push(if decision == :undecided { too_late } else { record })
-    }
-  }
-
-  records
-}
-
-fn only_page(records: [Text]) -> Text {
-  """
-    \{"as_of": "2027-01-09T00:00:00Z", "total": {records.size}, "items": [{records.join(",")}]}
-    """
-}
-
-// The servers list just these complaints, and no appeals.
-fn with_complaints(records: [Text], scene: fn()) {
-  with_servers(() => {
-    set_peer_behavior("moderation", Behavior { body: only_page(records) })
-    set_peer_behavior("appeals", Behavior { body: only_page([]) })
-    scene()
-  })
-}
-
-fn either_way() -> Text { each("{command}", "{command} --subtotals") }
 
 fn warning_about(region: Str) -> Text {
   "figures: warning: {region} has very few cases, so its zeros may tell what its cases were about\n"
@@ -563,8 +432,8 @@ test "one plain cell of 2 is enough, and subtotals then show the quarter's total
 
 test "complaints that were merged are a single case" {
   arguments = either_way()
-  twins = List.filled_by(4, n => complaint("twin{n}", "North", "upheld", merge("first")))
-  records = [complaint("first", "North", "upheld")] + twins + complaints_in(singles(3))
+  twins = List.filled_by(4, n => complaint("twin{n}", "North", :upheld, merged: merge("first")))
+  records = [complaint("first", "North", :upheld)] + twins + complaints_in(singles(3))
   with_complaints(records, () => expect_too_thin(arguments))
 }
 
@@ -699,14 +568,6 @@ test "no table is published if its explanation can't be saved" {
 }
 
 // ## Who can read the explanation
-
-fn mode_of(file: Path) -> Int? {
-  main_host().run_function(() => file_details.metadata(file, follow: true)?.mode)
-}
-
-fn set_mode(file: Path, mode: Int) {
-  main_host().run_function(() => file_details.chmod(file, mode))
-}
 
 fn forty_ten_and_two() -> List<Text> {
   complaints_in([

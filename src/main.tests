@@ -652,67 +652,60 @@ test "whatever fails, no table is saved until its explanation is private, or the
 
 // ## Starting
 
-test "a wrong quarter, cutoff or threshold is refused" {
-  (wrong, message) = each(
-    (command.replace("Q4", "Q5"), "such as 2026-Q4"),
-    (command.replace("2027-01-07T00:00:00Z", "yesterday"), "--cutoff"),
-    (command.replace("2027-01-07", "2026-12-31"), "before the end of the quarter"),
-    (command + " --threshold 2", "--threshold"),
-  )
-  with_servers(() => expect_refused(wrong, 2, message))
+fn without_settings(scene: fn()) { scenarios.run(main, autostart: false, scene) }
+
+fn with_cutoff(cutoff: Str) -> Text { command.replace("2027-01-07T00:00:00Z", cutoff) }
+
+// A run that can't start saves nothing, and leaves an earlier explanation alone.
+fn expect_no_start(arguments: Str, message: Str) {
+  expect_refused(arguments, 2, message)
+
+  write_file("why.csv", "an earlier explanation\n")
+  set_mode("why.csv", 0o644)
+  run = run_command(arguments)
+  expect run.exit_code == 2 and run.stdout == "" and run.stderr.contains(message)
+  expect read_file("why.csv") == "an earlier explanation\n" and mode_of("why.csv") == 0o644
 }
 
-test "a cutoff needs a time and may have any offset, a file can't be -, and a threshold is whole" {
+test "a wrong command line is refused, with the settings or without" {
   (wrong, message) = each(
-    (command.replace("Q4", "Q5"), "QUARTER"),
-    (command.replace("2027-01-07T00:00:00Z", "2027-01-07"), "--cutoff"),
-    (command.replace("2027-01-07T00:00:00Z", "2026-12-31T19:00:00-05:00"), "MODERATION_URL"),
-    (command.replace("2027-01-07T00:00:00Z", "2027-01-01T00:30:00+01:00"), "before"),
+    (command.replace("Q4", "Q5"), "QUARTER must be a quarter, such as 2026-Q4"),
+    (with_cutoff("yesterday"), "--cutoff"),
+    (with_cutoff("2027-01-07"), "--cutoff"),
+    (with_cutoff("2026-12-31T00:00:00Z"), "before the end of the quarter"),
+    (with_cutoff("2026-12-31T23:59:59Z"), "before the end of the quarter"),
+    (with_cutoff("2027-01-01T00:30:00+01:00"), "before the end of the quarter"),
     (command.replace("table.csv", "-"), "--public"),
-    ("{command} --threshold 4.5", "--threshold"),
-  )
-  scenarios.run(main, autostart: false, () => expect_refused(wrong, 2, message))
-}
-
-test "a missing setting is named" {
-  scenarios.run(main, autostart: false, () => expect_refused(command, 2, "MODERATION_URL"))
-}
-
-test "a run that can't start leaves an earlier explanation alone" {
-  (wrong, message) = each(
-    ("{command} --threshold 3", "MODERATION_URL"),
-    ("{command} --threshold 10 --subtotals --percent", "MODERATION_URL"),
-    ("{command} --threshold 1", "--threshold"),
     (command.replace("table.csv", "why.csv"), "separate"),
-  )
-  scenarios.run(main, autostart: false, () => {
-    write_file("why.csv", "an earlier explanation\n")
-    set_mode("why.csv", 0o644)
-    run = run_command(wrong)
-    expect run.exit_code == 2 and run.stdout == "" and run.stderr.contains(message)
-    expect read_file("why.csv") == "an earlier explanation\n" and mode_of("why.csv") == 0o644
-  })
-}
-
-test "--subtotals takes no value, and the same mistakes are refused with it" {
-  (wrong, message) = each(
-    ("{command} --subtotals", "MODERATION_URL"),
-    ("--subtotals {command}", "MODERATION_URL"),
+    (command.replace(" --private why.csv", ""), "--private"),
+    ("{command} --threshold 1", "--threshold"),
+    ("{command} --threshold 2", "--threshold"),
+    ("{command} --threshold 4.5", "--threshold"),
     ("{command} --subtotals yes", "arguments"),
-    ("{command} --subtotals --threshold 2", "--threshold"),
-    (command.replace("2027-01-07T00:00:00Z", "2026-12-31T23:59:59Z") + " --subtotals", "quarter"),
-    ("2026-Q4 --cutoff 2027-01-07T00:00:00Z --subtotals --public table.csv", "--private"),
+    ("{command} --percent 1", "arguments"),
+    ("{command} --percent=yes", "value"),
   )
-  scenarios.run(main, autostart: false, () => expect_refused(wrong, 2, message))
+
+  // The same mistakes are refused beside either flag, unless they already have it.
+  flag = each("", "--subtotals", "--percent")
+  arguments = if wrong.contains(flag) { wrong } else { "{wrong} {flag}" }
+  if each(true, false) {
+    with_servers(() => expect_no_start(arguments, message))
+  } else {
+    without_settings(() => expect_no_start(arguments, message))
+  }
 }
 
-test "--percent takes no value, and the same mistakes are refused with it" {
-  (wrong, message) = each(
-    ("{command} --percent", "MODERATION_URL"),
-    ("--percent {command} --subtotals", "MODERATION_URL"),
-    ("{command} --percent=yes", "value"),
-    ("{command} --percent 1", "arguments"),
-    ("{command} --percent --threshold 2", "--threshold"),
+test "a right command line gets as far as naming a missing setting" {
+  arguments = each(
+    "{command}",
+    with_cutoff("2026-12-31T19:00:00-05:00"),
+    "{command} --threshold 3",
+    "{command} --subtotals",
+    "--subtotals {command}",
+    "{command} --percent",
+    "--percent {command} --subtotals",
+    "{command} --threshold 10 --subtotals --percent",
   )
-  scenarios.run(main, autostart: false, () => expect_refused(wrong, 2, message))
+  without_settings(() => expect_no_start(arguments, "MODERATION_URL"))
 }

@@ -19,6 +19,31 @@ fn report_of(groups: [(Str, Decision, Str, Int)], layout: Layout = Layout {}) ->
   Report.of(counted, covered, 5, layout)
 }
 
+// Returns a file's lines, without the titles, the quarter and the cutoff.
+fn lines_of(file: Str) -> List<Text> { csv.rows(file, ',')[1..].map(line => line[2..].join(",")) }
+
+// Labels for the generated tests to pick from.
+const awkward: [Str; 14] = [
+  "quarter",
+  "cutoff",
+  "reason",
+  "decision",
+  "total",
+  "all",
+  "total (region)",
+  "total (region) (region)",
+  "total (reason)",
+  "total (reason) (reason)",
+  "=a",
+  "'=a",
+  "percent",
+  "percent (region)",
+]
+
+type Pick = Size where it < 14
+
+// ## The two files
+
 fn spam(
   north_upheld: Int,
   north_dismissed: Int,
@@ -71,6 +96,8 @@ test "a quarter with no cases has a total of zero" {
   expect report_of([]).public_table.lines()[1..] == ["2026-Q4,2027-01-01T00:00:00Z,total,all,0"]
 }
 
+// ## Labels that could be taken for something else
+
 test "a label can't add a cell or run as a formula" {
   lines = csv.rows(report_of([("=1+1", :upheld, "Bath, \"UK\"\n", 9)]).public_table, ',')
   expect lines[0][4] == "Bath, \"UK\"\n"
@@ -81,6 +108,23 @@ test "a region named total can be told from the totals" {
   report = report_of([("spam", :upheld, "total", 2), ("spam", :upheld, "North", 9)])
   expect csv.rows(report.public_table, ',')[0][4..] == ["North", "total (region)", "total"]
   expect csv.rows(report.explanation, ',')[1..3].map(line => line[4]) == ["North", "total (region)"]
+}
+
+test "a region named percent is marked in both files, only with percentages" {
+  (has_percent, name, ending) = each(
+    (true, "percent (region)", ",percent (region),total,percent"),
+    (false, "percent", ",percent,total"),
+  )
+  expect report_of([("spam", :upheld, "percent", 9)], Layout { has_percent }).public_table
+    .lines()[0]
+    .ends_with("decision{ending}")
+
+  report = report_of([("spam", :upheld, "percent", 9), ("spam", :dismissed, "percent", 2)], Layout {
+    has_percent,
+  })
+
+  expect lines_of(report.explanation)[0]
+    == "spam,upheld,{name},9,protects the small count at spam / dismissed / {name}"
 }
 
 test "a reason named total doesn't read like the quarter's totals" {
@@ -103,24 +147,34 @@ test "a reason named total doesn't read like the quarter's totals" {
     == "total (reason) (reason),upheld,9,9"
 }
 
-const awkward: [Str; 14] = [
-  "quarter",
-  "cutoff",
-  "reason",
-  "decision",
-  "total",
-  "all",
-  "total (region)",
-  "total (region) (region)",
-  "total (reason)",
-  "total (reason) (reason)",
-  "=a",
-  "'=a",
-  "percent",
-  "percent (region)",
-]
+test "nor do its subtotals" {
+  report = report_of([("total", :upheld, "North", 9)], subtotals)
+  expect lines_of(report.explanation) == []
+  expect lines_of(report.public_table) == ["total (reason)", "total"].flat_map(reason => [
+    "{reason},upheld,9,9",
+    "{reason},dismissed,0,0",
+    "{reason},undecided,0,0",
+    "{reason},all,9,9",
+  ])
+}
 
-type Pick = Size where it < 14
+test "a reason is marked in both files, with subtotals or without, and is sorted by the name that was sent" {
+  groups: List<(Str, Decision, Str, Int)> = [
+    ("total (reason)", :upheld, "North", 9),
+    ("total !", :dismissed, "North", 20),
+    ("total", :upheld, "North", 2),
+  ]
+  has_subtotals = each(true, false)
+  names = ["total (reason)", "total !", "total (reason) (reason)", "total"]
+  report = report_of(groups, Layout { has_subtotals })
+  var reasons = csv.rows(report.public_table, ',')[1..].map(line => line[2])
+  reasons.dedup()
+  expect reasons == names.map(name => "{name}")
+  expect lines_of(report.explanation).has(
+    "{names[2]},upheld,North,9,protects the small count at {names[0]} / "
+      + if has_subtotals { "all / total" } else { "upheld / North" }
+  )
+}
 
 test "every column, row and hidden cell has a name of its own" (picks: List<(Pick, Pick)>) {
   report = report_of(
@@ -194,9 +248,6 @@ test "nor can a rare reason's three cases in all" {
 }
 
 // ## With subtotals
-
-// Returns a file's lines, without the titles, the quarter and the cutoff.
-fn lines_of(file: Str) -> List<Text> { csv.rows(file, ',')[1..].map(line => line[2..].join(",")) }
 
 // Returns each row's name and its figure in the total column.
 fn total_column(report: Report) -> List<Text> {
@@ -272,35 +323,6 @@ test "a decision's small total takes just one other with it" {
     == ["total,upheld,40", "total,dismissed,hidden", "total,undecided,hidden"]
 }
 
-test "a reason named total can be told from the totals" {
-  report = report_of([("total", :upheld, "North", 9)], subtotals)
-  expect lines_of(report.explanation) == []
-  expect lines_of(report.public_table) == ["total (reason)", "total"].flat_map(reason => [
-    "{reason},upheld,9,9",
-    "{reason},dismissed,0,0",
-    "{reason},undecided,0,0",
-    "{reason},all,9,9",
-  ])
-}
-
-test "a reason is marked in both files, with subtotals or without, and is sorted by the name that was sent" {
-  groups: List<(Str, Decision, Str, Int)> = [
-    ("total (reason)", :upheld, "North", 9),
-    ("total !", :dismissed, "North", 20),
-    ("total", :upheld, "North", 2),
-  ]
-  has_subtotals = each(true, false)
-  names = ["total (reason)", "total !", "total (reason) (reason)", "total"]
-  report = report_of(groups, Layout { has_subtotals })
-  var reasons = csv.rows(report.public_table, ',')[1..].map(line => line[2])
-  reasons.dedup()
-  expect reasons == names.map(name => "{name}")
-  expect lines_of(report.explanation).has(
-    "{names[2]},upheld,North,9,protects the small count at {names[0]} / "
-      + if has_subtotals { "all / total" } else { "upheld / North" }
-  )
-}
-
 test "a quarter with no cases has four totals of zero" {
   expect lines_of(report_of([], subtotals).public_table)
     == ["total,upheld,0", "total,dismissed,0", "total,undecided,0", "total,all,0"]
@@ -362,24 +384,7 @@ test "a percentage that would give a hidden count away isn't given" {
   ]
 }
 
-test "a region named percent is marked in both files, only with percentages" {
-  (has_percent, name, ending) = each(
-    (true, "percent (region)", ",percent (region),total,percent"),
-    (false, "percent", ",percent,total"),
-  )
-  expect report_of([("spam", :upheld, "percent", 9)], Layout { has_percent }).public_table
-    .lines()[0]
-    .ends_with("decision{ending}")
-
-  report = report_of([("spam", :upheld, "percent", 9), ("spam", :dismissed, "percent", 2)], Layout {
-    has_percent,
-  })
-
-  expect lines_of(report.explanation)[0]
-    == "spam,upheld,{name},9,protects the small count at spam / dismissed / {name}"
-}
-
-// Works out a percentage from the ticket's words, by long division.
+// Works out a percentage by long division, to the nearest tenth with a half going up.
 fn by_hand(part: Int, whole: Int) -> Text {
   if whole == 0 { return "n/a" }
   tenths = 1000 * part / whole + if 2 * (1000 * part % whole) >= whole { 1 } else { 0 }

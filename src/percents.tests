@@ -1,5 +1,5 @@
-import ./cubes { cube_of }
-import ./grids { grid_of }
+import ./test_helpers/readers { is_consistent }
+import ./test_helpers/tables { cube_of, grid_of, with_subtotals, with_totals }
 import ./with_subtotals/cube_hiding
 
 fn shown(percents: [Percent?]) -> Text {
@@ -57,21 +57,14 @@ test "a row with all the cases or none has its percentage, though every count is
 
 // ## A reader who tries other tables
 
+// Zero has two rows so that it's drawn twice as often. More totals are then small or hidden.
 table Amount | count: Int {
   zero       | 0
-  empty      | 0
+  zero_again | 0
   one        | 1
   two        | 2
   several    | 6
   many       | 11
-}
-
-fn fits(guess: [List<Size>], figures: [List<Figure>]) -> Bool {
-  every row, line in figures {
-    every column, figure in line {
-      if figure is :shown(count) { guess[row][column] == count } else { guess[row][column] > 0 }
-    }
-  }
 }
 
 // Returns each table in which one case has been added or taken away, or moved to another row.
@@ -98,10 +91,12 @@ test "a nearby table that fits the figures has the same column of percentages" (
   (grid, cube) = (grid_of(counts, rows_per_group: 3), cube_of(counts))
   (plain, subtotals) = (grid_hiding.hide(grid, 5), cube_hiding.hide(cube, 5))
   for other in nearby(counts) {
-    (other_grid, other_cube) = (grid_of(other, rows_per_group: 3), cube_of(other))
-    if fits(other_grid.counts, plain) { expect in_grid(other_grid, plain) == in_grid(grid, plain) }
-    if fits(other_cube.counts, subtotals) {
-      expect in_cube(other_cube, subtotals) == in_cube(cube, subtotals)
+    if is_consistent(with_totals(other), plain) {
+      expect in_grid(grid_of(other, rows_per_group: 3), plain) == in_grid(grid, plain)
+    }
+
+    if is_consistent(with_subtotals(other), subtotals) {
+      expect in_cube(cube_of(other), subtotals) == in_cube(cube, subtotals)
     }
   }
 }

@@ -1,18 +1,8 @@
 import random
-import ../cubes { cube_of, with_subtotals }
+import ../test_helpers/readers { could_be, hidden_cells }
+import ../test_helpers/tables { cube_of, picture_of, with_subtotals }
 
-// Draws a small figure as s, and one that's hidden to protect another as p.
-fn drawn(counts: [List<Int>]) -> List<Text> {
-  hide(cube_of(counts), 5).map(
-    line => line
-      .map(figure => match figure {
-        :shown(count) => "{count}"
-        :hidden(:small) => "s"
-        :hidden(:protects(_)) => "p"
-      })
-      .join(" ")
-  )
-}
+fn drawn(counts: [List<Int>]) -> List<Text> { picture_of(hide(cube_of(counts), 5)) }
 
 test "zeros and counts at the threshold are shown" {
   expect drawn([[0, 5], [5, 9], [0, 0]])[..4] == ["0 5 5", "5 9 14", "0 0 0", "5 14 19"]
@@ -30,13 +20,7 @@ test "a later shift uses the neighbors that an earlier one hid" {
 // Tries every table that's within three of the truth in each hidden plain cell, nearest first, and
 // returns the hidden figures that are the same in all of those that fit what was published.
 fn given_away(counts: [List<Int>], figures: [List<Figure>]) -> List<Cell> {
-  var suspects = List<Cell>()
-  for row, line in figures {
-    for column, figure in line {
-      if figure is :hidden(_) { suspects.push(Cell { row, column }) }
-    }
-  }
-
+  var suspects = hidden_cells(figures)
   unknowns = suspects
     .filter(cell => cell.row < figures.size - 4 and cell.row % 4 < 3)
     .filter(cell => cell.column < counts[0].size)
@@ -64,9 +48,7 @@ fn clear_suspects(
   (guess, open_parts) = (with_subtotals(counts), with_subtotals(still_open))
   for row, line in figures {
     for column, figure in line {
-      count = guess[row][column]
-      is_consistent = if figure is :shown(shown) { count == shown } else { count > 0 }
-      if open_parts[row][column] == 0 and not is_consistent { return }
+      if open_parts[row][column] == 0 and not could_be(figure, guess[row][column]) { return }
     }
   }
 
@@ -99,9 +81,10 @@ test "the reader does see through 1s, though no sum has a lone hidden figure" {
   expect given_away(counts, figures).size == 8
 }
 
+// Zero has two rows so that it's drawn twice as often. Zeros leave fewer shifts to choose from.
 table Amount | count: Int {
   zero       | 0
-  empty      | 0
+  zero_again | 0
   one        | 1
   two        | 2
   many       | 7

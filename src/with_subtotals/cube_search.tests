@@ -1,5 +1,5 @@
 import random
-import ../cubes { cube_of, with_subtotals }
+import ../test_helpers/tables { cube_of, with_subtotals }
 
 fn shift_of(cell: Cell, cube: Cube) -> Shift {
   var finder = Finder.of(cube)

@@ -1,4 +1,4 @@
-import ../cubes { cube_of }
+import ../test_helpers/tables { cube_of }
 
 // Returns the rows whose total couldn't be hidden without breaking a promise.
 fn promised(counts: [List<Int>]) -> List<Int> {

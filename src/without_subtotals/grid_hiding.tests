@@ -1,18 +1,11 @@
 import random
-import ../grids { grid_of }
-import ../subtraction { has_solved_sum, solved_by_subtraction }
+import ../test_helpers/readers {
+  has_solved_sum, hidden_cells, is_consistent, solved_by_subtraction,
+}
+import ../test_helpers/tables { grid_of, picture_of, with_totals }
 
-// Draws a small cell as s, and one that's hidden to protect another as p.
 fn drawn(counts: [List<Int>], threshold: Threshold = 5) -> List<Text> {
-  hide(grid_of(counts), threshold).map(
-    line => line
-      .map(figure => match figure {
-        :shown(count) => "{count}"
-        :hidden(:small) => "s"
-        :hidden(:protects(_)) => "p"
-      })
-      .join(" ")
-  )
+  picture_of(hide(grid_of(counts), threshold))
 }
 
 test "zeros and counts at the threshold are shown" {
@@ -37,37 +30,10 @@ test "a later loop uses the neighbors that an earlier one hid" {
 
 // ## A reader who tries to work out the hidden counts
 
-fn with_totals(counts: [List<Int>]) -> List<List<Int>> {
-  rows = counts.map(line => line + [line.sum()])
-  rows + [List.filled_by(rows[0].size, column => rows.sum(line => line[column]))]
-}
-
-// The reader knows that a hidden count isn't zero.
-fn is_consistent(guess: [List<Int>], figures: [List<Figure>]) -> Bool {
-  for row, line in figures {
-    for column, figure in line {
-      count = guess[row][column]
-      if figure is :shown(shown) {
-        if count != shown { return false }
-      } else if count < 1 {
-        return false
-      }
-    }
-  }
-
-  true
-}
-
 // Tries every table that's within one of the truth in each hidden cell, and returns the hidden
 // cells that are the same in all of those that fit what was published.
 fn given_away(counts: [List<Int>], figures: [List<Figure>]) -> List<Cell> {
-  var suspects = List<Cell>()
-  for row, line in figures {
-    for column, figure in line {
-      if figure is :hidden(_) { suspects.push(Cell { row, column }) }
-    }
-  }
-
+  var suspects = hidden_cells(figures)
   truth = with_totals(counts)
   unknowns = suspects.filter(cell => cell.row < counts.size and cell.column < counts[0].size)
   for attempt in 0..3.pow(unknowns.size) {

@@ -1,5 +1,5 @@
 import random
-import ../grids { grid_of }
+import ../test_helpers/tables { grid_of }
 
 // Draws the loop through the top left cell, when the cells under 5 are hidden already.
 fn drawn(counts: [List<Int>]) -> Text {

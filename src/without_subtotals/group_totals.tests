@@ -1,5 +1,5 @@
-import ../grids { grid_of }
-import ../subtraction { has_solved_sum }
+import ../test_helpers/readers { has_solved_sum }
+import ../test_helpers/tables { grid_of }
 
 // Says which totals are known in a grid of three rows to a group, which ends with its row of
 // totals. The picture has an x for each hidden cell.
@@ -32,10 +32,12 @@ test "two rows may be linked through a third, whose total is shown" {
   expect known_in("x.x ... ...  .xx ... ...  xx.") == [false, false, true]
 }
 
-table Mark | text: Str {
-  shown    | "."
-  visible  | "."
-  hidden   | "x"
+// A shown cell has two rows so that it's drawn twice as often. With more cells hidden, nearly all
+// the rows would be linked, and few totals known.
+table Mark    | text: Str {
+  shown       | "."
+  shown_again | "."
+  hidden      | "x"
 }
 
 test "a total is known just if Gaussian elimination finds it" (marks: [[Mark; 4]; 10]) {

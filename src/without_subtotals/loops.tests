@@ -1,5 +1,5 @@
 import ../any_table/turn { Change }
-import ../grids { grid_of }
+import ../test_helpers/tables { grid_of }
 
 // Each turn is a row, a column and a change.
 fn passes(counts: [List<Int>], turns: [(Size, Size, Change)]) -> Bool {

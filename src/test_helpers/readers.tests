@@ -1,18 +1,36 @@
-// Helpers for tests that need a reader who adds and subtracts a grid's rows and columns.
-import ./any_table/cell { Cell }
-import ./any_table/figure { Figure }
+// What a reader can tell from the published figures. This shares no code with the hiding.
+import ../any_table/cell { Cell }
+import ../any_table/figure { Figure }
+
+pub fn hidden_cells(figures: [List<Figure>]) -> List<Cell> {
+  var cells = List<Cell>()
+  for row, line in figures {
+    for column, figure in line {
+      if figure is :hidden(_) { cells.push(Cell { row, column }) }
+    }
+  }
+
+  cells
+}
+
+// The reader knows that what's shown is true, and that a hidden count isn't zero.
+pub fn could_be(figure: Figure, count: Int) -> Bool {
+  if figure is :shown(shown) { count == shown } else { count > 0 }
+}
+
+pub fn is_consistent(guess: [List<Int>], figures: [List<Figure>]) -> Bool {
+  every row, line in figures {
+    every column, figure in line { could_be(figure, guess[row][column]) }
+  }
+}
+
+// ## A reader who adds and subtracts a grid's rows and columns
 
 // Returns the hidden cells that follow from adding and subtracting rows and columns, by Gaussian
 // elimination. It knows nothing of loops. With such sums, a pivot is always 1 or -1.
 pub fn solved_by_subtraction(figures: [List<Figure>]) -> List<Cell> {
   (height, width) = (figures.size, figures[0].size)
-  var unknowns = List<Cell>()
-  for row, line in figures {
-    for column, figure in line {
-      if figure is :hidden(_) { unknowns.push(Cell { row, column }) }
-    }
-  }
-
+  unknowns = hidden_cells(figures)
   var sums = List.filled(height + width, List.filled(unknowns.size, 0))
   for at, cell in unknowns {
     sums[cell.row][at] = if cell.column == width - 1 { -1 } else { 1 }

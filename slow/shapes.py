@@ -8,7 +8,8 @@ import random
 import sys
 
 sys.path.insert(0, os.path.join(os.path.dirname(__file__), "..", "test"))
-from timing import plain_cells, publish_within
+import quarters
+from program import publish_within
 
 rng = random.Random(1)
 
@@ -19,7 +20,7 @@ def mix(*counts):
     return lambda reason, decision, region: rng.choice(counts)
 
 
-def by_decision(*shapes):
+def by_decision(**shapes):
     return lambda reason, decision, region: shapes[decision](reason, decision, region)
 
 
@@ -38,7 +39,9 @@ SHAPES = {
     "1s and 2s": mix(0, 0, 0, 1, 1, 2),
     "1s and 6s": mix(*[0] * 7, 1, 1, 6),
     "1s and a few larger counts": mix(*[0] * 270, *[1] * 120, *range(5, 15)),
-    "a mix for each decision": by_decision(mix(*[0] * 7, 1, 1, 6), mix(0, 1), mix(0, 0, 0, 1)),
+    "a mix for each decision": by_decision(
+        upheld=mix(*[0] * 7, 1, 1, 6), dismissed=mix(0, 1), undecided=mix(0, 0, 0, 1)
+    ),
     "one large region": lambda reason, decision, region: 20 if region == 0.5 else rng.randrange(2),
     "one large reason": lambda reason, decision, region: 9 if reason == 0.5 else rng.randrange(2),
     "two blocks": two_blocks,
@@ -46,11 +49,16 @@ SHAPES = {
 }
 
 for regions, reasons, limit in [(250, 40, 5), (3000, 40, 30), (1000, 300, 60)]:
+    place = {
+        label: n / len(labels)
+        for labels in [quarters.regions(regions), quarters.reasons(reasons)]
+        for n, label in enumerate(labels)
+    }
     for name, shape in SHAPES.items():
         cases = [
             (reason, decision, region)
-            for reason, decision, region in plain_cells(regions, reasons)
-            for _ in range(shape(reason / reasons, decision, region / regions))
+            for reason, decision, region in quarters.plain_cells(regions, reasons)
+            for _ in range(shape(place[reason], decision, place[region]))
         ]
 
         # README.md gives this exception. Its loops go down the diagonal, and have hundreds of cells.

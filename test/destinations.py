@@ -2,30 +2,22 @@
 # Names things that aren't regular files as the built program's outputs. It has to refuse each one,
 # and not wait to read from it. Then it has to make private an explanation that's already there.
 import os
-import subprocess
 
-import servers
-
-environment = servers.serve({"/cases": [], "/appeals": []})
+import program
 
 os.mkfifo("pipe")
 os.mkdir("folder")
 os.symlink("nowhere", "link")
 for odd in ["/dev/stdout", "pipe", "/dev/null", "folder", "link"]:
     for public, private in [(odd, "why.csv"), ("table.csv", odd)]:
-        arguments = f"2026-Q4 --cutoff 2027-01-07T00:00:00Z --public {public} --private {private}".split()
-        run = subprocess.run(
-            [os.environ["PROGRAM"], *arguments],
-            env=environment, capture_output=True, text=True, timeout=20,
-        )
-        assert run.returncode == 3 and "isn't a regular file" in run.stderr and run.stdout == "", run
+        run = program.run(public=public, private=private, timeout=20)
+        assert run.exit_code == 3 and "isn't a regular file" in run.stderr and run.stdout == "", run
         assert not os.path.exists("table.csv") and not os.path.exists("why.csv"), run
 
 
 def publish(private):
-    arguments = f"2026-Q4 --cutoff 2027-01-07T00:00:00Z --public table.csv --private {private}".split()
-    run = subprocess.run([os.environ["PROGRAM"], *arguments], env=environment, capture_output=True, timeout=20)
-    assert run.returncode == 0 and run.stderr == b"", run
+    run = program.run(private=private, timeout=20)
+    assert run.exit_code == 0 and run.stderr == "", run
 
 
 publish("folder/why.csv")

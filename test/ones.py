@@ -2,7 +2,8 @@
 # Times the built program on large tables with many 1s, where few cases can be moved.
 import random
 
-from timing import plain_cells, publish_within
+from program import publish_within
+from quarters import plain_cells
 
 rng = random.Random(1)
 large, long = plain_cells(1000, 300), plain_cells(1000, 40)

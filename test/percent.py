@@ -2,16 +2,12 @@
 # Runs the built program with and without --percent on a quarter of 250 regions and 40 reasons, some
 # of them rare. It checks the new column against Python's decimals, and that nothing else changes.
 import collections
-import csv
 import decimal
 import itertools
-import os
 import random
-import subprocess
 
 import servers
-
-NOVEMBER = "2026-11-01T00:00:00Z"
+from program import publish, rows_of
 
 rng = random.Random(1)
 cases = [
@@ -19,33 +15,15 @@ cases = [
     for reason in range(40)
     for _ in range(int(1.25**reason))
 ]
-complaints = [
-    {
-        "id": f"c{number}",
-        "opened_at": NOVEMBER,
-        "region": region,
-        "reason": reason,
-        "decisions": [] if decision == "undecided" else [{"verdict": decision, "at": NOVEMBER}],
-    }
-    for number, (reason, decision, region) in enumerate(cases)
-]
-environment = servers.serve({"/cases": complaints, "/appeals": []})
+servers.list_cases(cases)
 totals = collections.Counter(
     row for reason, decision, _ in cases for row in itertools.product([reason, "total"], [decision, "all"])
 )
 
-
-def publish(options):
-    name = "".join(options)
-    arguments = f"2026-Q4 --cutoff 2027-01-07T00:00:00Z --public table{name}.csv --private why{name}.csv"
-    subprocess.run([os.environ["PROGRAM"], *arguments.split(), *options], env=environment, check=True)
-    with open(f"table{name}.csv", encoding="utf-8-sig") as table, open(f"why{name}.csv", "rb") as why:
-        return list(csv.reader(table)), why.read()
-
-
 for options in [[], ["--subtotals"]]:
-    (without, explanation), (rows, same_explanation) = publish(options), publish([*options, "--percent"])
-    assert [row[:-1] for row in rows] == without and same_explanation == explanation
+    without, added = publish(*options), publish(*options, "--percent")
+    rows = rows_of(added.table)
+    assert [row[:-1] for row in rows] == rows_of(without.table) and added.explanation == without.explanation
     assert rows[0][-2:] == ["total", "percent"]
 
     hidden = {(row[2], row[3]) for row in rows if row[-2] == "hidden"}

@@ -2,46 +2,37 @@
 # Runs the built program against real servers on a large quarter, and checks its files against
 # counts that are kept here as the records are made up. An argument sets the number of cases.
 import collections
-import csv
 import os
 import random
-import subprocess
 import sys
-import time
 
-import servers
+import program
+from quarters import skewed
+from servers import NOVEMBER, complaint, listings
 
 CASES = int(sys.argv[1]) if len(sys.argv) > 1 else 200_000
 REGIONS = [f"région {n}" for n in range(250)]
 REASONS = [f"reason {n}" for n in range(40)]
-NOVEMBER = "2026-11-01T00:00:00Z"
 
 rng = random.Random(1)
-listings = {"/cases": [], "/appeals": []}
 counts = collections.Counter()
 
 
-def skewed(labels):
-    return labels[int(len(labels) * rng.random() ** 3)]
-
-
-def add_complaint(region, reason, **fields):
+def add_complaint(reason, decision, region, **fields):
     name = f"c{len(listings['/cases'])}"
-    listings["/cases"].append(
-        {"id": name, "opened_at": NOVEMBER, "region": region, "reason": reason, "decisions": [], **fields}
-    )
+    listings["/cases"].append({**complaint(name, reason, decision, region), **fields})
     return name
 
 
 for number in range(CASES):
-    region, reason = skewed(REGIONS), skewed(REASONS)
+    region, reason = skewed(rng, REGIONS), skewed(rng, REASONS)
     decision = rng.choice(["upheld", "upheld", "dismissed", "undecided"])
-    decisions = [] if decision == "undecided" else [{"verdict": decision, "at": NOVEMBER}]
-    name = add_complaint(region, reason, decisions=decisions)
+    name = add_complaint(reason, decision, region)
 
     # The first case has a very long chain of merges.
     for _ in range(CASES // 4 if number == 0 else rng.choice([0, 0, 0, 1])):
-        name = add_complaint(skewed(REGIONS), skewed(REASONS), merged={"into": name, "at": NOVEMBER})
+        other_region, other_reason = skewed(rng, REGIONS), skewed(rng, REASONS)
+        name = add_complaint(other_reason, "undecided", other_region, merged={"into": name, "at": NOVEMBER})
 
     if decision == "upheld" and rng.random() < 0.2:
         day = rng.choice(["2027-01-05", "2027-01-08"])
@@ -57,22 +48,17 @@ for number in range(CASES):
 
 listings["/cases"].reverse()
 
-environment = servers.serve(listings)
-
 os.umask(0o022)
-arguments = "2026-Q4 --cutoff 2027-01-07T00:00:00Z --public table.csv --private why.csv".split()
 for attempt in ["first", "repeated"]:
-    started = time.monotonic()
-    subprocess.run([os.environ["PROGRAM"], *arguments], env=environment, check=True)
-    print(f"the {attempt} run took {time.monotonic() - started:.1f} s for {len(listings['/cases'])} complaints")
+    run = program.run()
+    assert run.exit_code == 0, run
+    print(f"the {attempt} run took {run.seconds:.1f} s for {len(listings['/cases'])} complaints")
 
 assert os.stat("table.csv").st_mode & 0o777 == 0o644
 assert os.stat("why.csv").st_mode & 0o777 == 0o600
 
-with open("table.csv", encoding="utf-8-sig") as file:
-    titles, *rows = csv.reader(file)
-with open("why.csv", encoding="utf-8-sig") as file:
-    explained = [((line[2], line[3], line[4]), int(line[5])) for line in list(csv.reader(file))[1:]]
+titles, *rows = program.rows_of(program.take("table.csv"))
+explained = [(tuple(line[2:5]), int(line[5])) for line in program.rows_of(program.take("why.csv"))[1:]]
 
 figures = {(row[2], row[3], region): figure for row in rows for region, figure in zip(titles[4:], row[4:])}
 assert counts.keys() <= figures.keys()

@@ -1,60 +1,35 @@
 #!/usr/bin/env python3
 # Runs the built program with --subtotals on quarters of 250 regions and 40 reasons, with many kinds
-# of small count. It checks the files against the ticket's rules, and the program's own time on the
-# processor.
+# of small count. It checks the files against NOTES.md's rules, and the program's time.
 import collections
-import csv
 import itertools
 import os
 import random
-import subprocess
 
+import program
 import servers
+from quarters import DECISIONS, plain_cells, reasons, regions, skewed
 
-REGIONS = [f"region {n:03}" for n in range(250)]
-REASONS = [f"reason {n:02}" for n in range(40)]
-DECISIONS = ["upheld", "dismissed", "undecided"]
-PLAIN = list(itertools.product(REASONS, DECISIONS, REGIONS))
-NOVEMBER = "2026-11-01T00:00:00Z"
+REGIONS, REASONS, PLAIN = regions(250), reasons(40), plain_cells(250, 40)
 
 rng = random.Random(1)
-listings = {"/cases": [], "/appeals": []}
-environment = servers.serve(listings)
 
 
-def skewed(labels):
-    return labels[int(len(labels) * rng.random() ** 3)]
-
-
-def run(name, cases):
-    listings["/cases"] = [
-        {
-            "id": f"c{number}",
-            "opened_at": NOVEMBER,
-            "region": region,
-            "reason": reason,
-            "decisions": [] if decision == "undecided" else [{"verdict": decision, "at": NOVEMBER}],
-        }
-        for number, (reason, decision, region) in enumerate(cases)
-    ]
-    arguments = f"2026-Q4 --cutoff 2027-01-07T00:00:00Z --subtotals --public {name}.csv --private why-{name}.csv"
-    before = os.times().children_user
-    exit_code = subprocess.run([os.environ["PROGRAM"], *arguments.split()], env=environment).returncode
-    seconds = os.times().children_user - before
+def check_time(name, seconds):
     print(f"{name} took {seconds:.1f} s")
     assert seconds < 60
-    return exit_code
 
 
 def publish(name, cases):
-    assert run(name, cases) == 0
-    with open(f"{name}.csv", encoding="utf-8-sig") as table, open(f"why-{name}.csv", encoding="utf-8-sig") as why:
-        return list(csv.reader(table)), list(csv.reader(why))[1:]
+    servers.list_cases(cases)
+    table, explanation, seconds = program.publish("--subtotals")
+    check_time(name, seconds)
+    return table, explanation
 
 
 # Returns the hidden figures that aren't small.
-def check(name, cases):
-    (titles, *rows), explained = publish(name, cases)
+def check(files, cases):
+    (titles, *rows), (_, *explained) = map(program.rows_of, files)
     figures = {(row[2], row[3], region): figure for row in rows for region, figure in zip(titles[4:], row[4:])}
     assert list(figures) == list(itertools.product([*REASONS, "total"], [*DECISIONS, "all"], [*REGIONS, "total"]))
 
@@ -82,21 +57,26 @@ def check(name, cases):
     return [cell for cell in hidden if cell not in small]
 
 
-trial = [(skewed(REASONS), rng.choice(DECISIONS[:2] * 5 + DECISIONS), skewed(REGIONS)) for _ in range(20_000)]
-neighbors = check("trial", trial)
+trial = [
+    (skewed(rng, REASONS), rng.choice(DECISIONS[:2] * 5 + DECISIONS), skewed(rng, REGIONS)) for _ in range(20_000)
+]
+files = publish("trial", trial)
+neighbors = check(files, trial)
 assert not [cell for cell in neighbors if cell[2] == "total" and (cell[0] == "total" or cell[1] == "all")]
 assert len(neighbors) < 1000, "far more was hidden than the small counts need"
 
 rng.shuffle(trial)
-publish("shuffled", trial)
-for file in ["{}.csv", "why-{}.csv"]:
-    assert open(file.format("trial"), "rb").read() == open(file.format("shuffled"), "rb").read()
+assert publish("shuffled", trial) == files
 
-neighbors = check("all-small", [cell for cell in PLAIN for _ in range(rng.randint(1, 4))])
+all_small = [cell for cell in PLAIN for _ in range(rng.randint(1, 4))]
+neighbors = check(publish("all small", all_small), all_small)
 assert not [cell for cell in neighbors if cell[2] == "total"]
 
-assert run("all-ones", PLAIN) == 4
-assert not os.path.exists("all-ones.csv") and not os.path.exists("why-all-ones.csv")
+servers.list_cases(PLAIN)
+refused = program.run("--subtotals")
+check_time("all 1", refused.seconds)
+assert refused.exit_code == 4 and not os.path.exists("table.csv") and not os.path.exists("why.csv")
 
 # Every search has to find the one case that can be moved.
-assert ("total", "all", "total") not in check("one-two", PLAIN + PLAIN[-1:])
+one_two = PLAIN + PLAIN[-1:]
+assert ("total", "all", "total") not in check(publish("all 1 but one 2", one_two), one_two)

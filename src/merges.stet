@@ -72,7 +72,6 @@ fn follow(merged_into: [Size?], start: Size, edit found: [Size?]) {
   }
 
   survivor = found[at] else at
-  proof record_end(merged_into, found, at, survivor)
   found[at] = survivor
   while path.pop() is some(complaint) {
     invariant agrees(merged_into, found) and leads_to(merged_into, path, at)

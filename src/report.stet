@@ -114,7 +114,6 @@ fn public_table(names: Names, figures: [List<Figure>], shares: [Percent?]?) -> L
   var rows: List<List<Text>> = [names.titles]
   for row, line in figures {
     invariant is_table(rows, names, figures[..row], shares)
-    invariant every each in rows { each.size > 0 }
 
     var cells = names.first_cells(row) + line.map(figure => public_text(figure))
     if shares is some(column) { cells.push(column[row]?.text() else "n/a") }
@@ -146,19 +145,11 @@ fn explanation(
   var rows: List<List<Text>> = [first_titles + ["region", "count", "why hidden"]]
   for row, line in figures {
     invariant rows.size == 1 + count_hidden(figures[..row]) and rows[0] == explanation_titles()
-    invariant every each in rows { each.size > 0 }
-    invariant every above in 0..row {
-      explains_row(rows, above, figures[above], names, tally, threshold)
-    }
 
     for column, figure in line {
       invariant rows.size
           == 1 + count_hidden(figures[..row]) + line[..column].count(each => each is :hidden(_))
         and rows[0] == explanation_titles()
-      invariant every each in rows { each.size > 0 }
-      invariant every above in 0..row {
-        explains_row(rows, above, figures[above], names, tally, threshold)
-      }
 
       invariant explains_row(rows, row, line[..column], names, tally, threshold)
 

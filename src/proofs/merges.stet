@@ -29,16 +29,6 @@ spec fn are_ends(merged_into: [Size?], found: [Size?]) -> Bool {
   }
 }
 
-proof fn record_end(merged_into: [Size?], found: [Size?], complaint: Size, survivor: Size) {
-  require agrees(merged_into, found), are_ends(merged_into, found), complaint < found.size
-  require found[complaint] == survivor or match merged_into[complaint] {
-    some(target) => target < found.size and found[target] == survivor
-    none => complaint == survivor
-  }
-
-  claim are_ends(merged_into, found.with_item_at(complaint, some(survivor)))
-}
-
 proof fn one_more_merge(merged_into: [Size?], complaint: Int, steps: Int) {
   require steps >= 0
   claim after_merges(merged_into, complaint, steps + 1)

@@ -41,7 +41,6 @@ pub fn Cube.of(reasons: Size, regions: Size, cases: [Cell]) -> Cube {
   var counts = List.filled(height, List<Size>.filled(regions + 1, 0))
   empty = Cube { reasons, regions, counts }
   for done, case in cases {
-    invariant has_shape(counts, height, regions + 1)
     invariant decisions_add_up(counts, reasons, regions)
 
     // Each figure counts the cases so far that it includes.

@@ -4,11 +4,14 @@
 
 ## Running it
 
-Build it with `stet release -o out/figures`, and keep the files in out/ together.
+From the top of a checkout, these commands build the program and run it on a made-up quarter. Python plays both servers, from the records in example/.
 
-    export MODERATION_URL=https://moderation.example MODERATION_TOKEN=…
-    export APPEALS_URL=https://appeals.example APPEALS_TOKEN=…
+    python3 -m http.server 8000 --bind 127.0.0.1 --directory example &
+    stet release -o out/figures
+    export MODERATION_URL=http://127.0.0.1:8000 MODERATION_TOKEN=example
+    export APPEALS_URL=http://127.0.0.1:8000 APPEALS_TOKEN=example
     out/figures 2026-Q4 --cutoff 2027-01-07T00:00:00Z --public table.csv --private why.csv
+    kill $!
 
 Counts from 1 to 4 are hidden, and `--threshold 10` would hide 1 to 9. table.csv is for the public:
 

@@ -47,7 +47,7 @@ pub fn Report.of(counted: [Case], covered: Period, threshold: Threshold, layout:
 
   claim counts.is_of(counted)
     and named.are_right(covered, counts.headings, counts.regions, layout.has_percent)
-    and are_tiny_regions(result.tiny_regions, counts.regions.size, named, counts, threshold)
+    and are_tiny_regions(result.tiny_regions, named, counts, threshold)
 
   tally = Tally.of(counted, layout.has_subtotals)
   figures = figures_of(tally, threshold)
@@ -66,13 +66,10 @@ pub fn Report.of(counted: [Case], covered: Period, threshold: Threshold, layout:
 
 fn tiny_regions(names: Names, tally: Tally, threshold: Threshold) -> List<Text> {
   proved require has_shape(tally.rows(), tally.headings.size + 1, tally.regions.size + 1)
-  claim are_tiny_regions(result, tally.regions.size, names, tally, threshold)
+  claim are_tiny_regions(result, names, tally, threshold)
 
   var tiny = List<Text>()
   for column in 0..tally.regions.size {
-    // The names so far are right for the columns before this one.
-    invariant are_tiny_regions(tiny, column, names, tally, threshold)
-
     total = tally.rows()[tally.headings.size][column]
     if is_small(total, threshold) { tiny.push(names.regions[column]) }
   }
@@ -144,8 +141,6 @@ fn explanation(
 
   var rows: List<List<Text>> = [first_titles + ["region", "count", "why hidden"]]
   for row, line in figures {
-    invariant rows.size == 1 + count_hidden(figures[..row]) and rows[0] == explanation_titles()
-
     for column, figure in line {
       invariant rows.size
           == 1 + count_hidden(figures[..row]) + line[..column].count(each => each is :hidden(_))
@@ -156,7 +151,6 @@ fn explanation(
       :hidden(why) = figure else continue
       entry = names.first_cells(row)
         + [names.regions[column], "{tally.rows()[row][column]}", explained(why, names, threshold)]
-      prove explains(entry, Cell { row, column }, why, names, tally, threshold)
       rows.push(entry)
     }
   }

@@ -94,19 +94,12 @@ pub spec fn is_true_table(tally: Tally, figures: [List<Figure>]) -> Bool {
   }
 }
 
-// True if these are the titles of just the columns before `end` whose total is small, in order.
-pub spec fn are_tiny_regions(
-  tiny: [Text],
-  end: Int,
-  names: Names,
-  tally: Tally,
-  threshold: Int,
-) -> Bool {
+// True if these are the titles of just the regions whose total is small, in order.
+pub spec fn are_tiny_regions(tiny: [Text], names: Names, tally: Tally, threshold: Int) -> Bool {
   require has_shape(tally.rows(), tally.headings.size + 1, tally.regions.size + 1)
-  require 0 <= end <= tally.regions.size
 
-  totals = tally.rows()[tally.headings.size]
-  tiny.size == totals[..end].count(total => 0 < total < threshold) and every column in 0..end {
+  totals = tally.rows()[tally.headings.size][..tally.regions.size]
+  tiny.size == totals.count(total => 0 < total < threshold) and every column in 0..totals.size {
     if 0 < totals[column] < threshold {
       earlier = totals[..column].count(total => 0 < total < threshold)
       earlier < tiny.size and names.regions.get(column) == tiny[earlier]

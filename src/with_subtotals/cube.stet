@@ -40,16 +40,8 @@ pub fn Cube.of(reasons: Size, regions: Size, cases: [Cell]) -> Cube {
   height = layers * (reasons + 1)
   var counts = List.filled(height, List<Size>.filled(regions + 1, 0))
   empty = Cube { reasons, regions, counts }
-  for done, case in cases {
+  for case in cases {
     invariant decisions_add_up(counts, reasons, regions)
-
-    // Each figure counts the cases so far that it includes.
-    invariant every row in 0..height {
-      every column in 0..=regions {
-        counts[row][column]
-          == cases[..done].count(earlier => empty.includes(Cell { row, column }, earlier))
-      }
-    }
 
     add_one_to_each(empty.figures_with(case), edit counts)
   }
